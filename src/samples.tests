@@ -1,0 +1,42 @@
+// Classes for the tests of several modules.
+import random
+import ./roster { Roster }
+
+// The projects are called p0, p1 and so on, and the students s0, s1 and so on.
+pub fn roster_of(capacities: [Int], rankings: [List<Int>]) -> Roster {
+  var roster = Roster.new()
+  for project, capacity in capacities { roster.add_project("p{project}", capacity) }
+  for student, ranking in rankings {
+    roster.add_student("s{student}", ranking.map(project => "p{project}"))
+  }
+
+  roster
+}
+
+// A small class, which may have no students, no projects, projects with no places, and rankings
+// that are empty, partial or copied from a classmate.
+pub fn small_class(seed: Int) -> Roster {
+  var rng = random.new(seed), capacities = List<Int>(), rankings = List<List<Int>>()
+  for _ in 0..rng.below(7) { capacities.push(rng.below(4)) }
+  for student in 0..rng.below(13) {
+    if student > 0 and rng.chance(0.25) {
+      rankings.push(rankings[rng.below(student)])
+    } else {
+      length = if rng.chance(0.5) { capacities.size } else { rng.between(0, capacities.size) }
+      rankings.push(rng.sample(List.filled_by(capacities.size, project => Int(project)), length))
+    }
+  }
+
+  roster_of(capacities, rankings)
+}
+
+// A class whose projects run out at so many different times that its chances outgrow 64 bits.
+pub fn crowded_class() -> Roster {
+  var rng = random.new(1), capacities = List<Int>(), rankings = List<List<Int>>()
+  for _ in 0..50 { capacities.push(rng.between(1, 4)) }
+  for _ in 0..150 {
+    rankings.push(rng.sample(List.filled_by(50, project => Int(project)), 30))
+  }
+
+  roster_of(capacities, rankings)
+}
