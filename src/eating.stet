@@ -6,19 +6,74 @@
 import big { Nat }
 import ./fraction { Fraction }
 import ./naturals { minus }
-import ./roster { Roster, Student }
+import ./roster { Roster, Student, ranks_only }
+
+part proofs/eating
 
 // Times are whole numbers of ticks, and the meal lasts `ticks` of them. A project closes when it
 // runs out, or else when the meal ends.
 pub data Timeline { ticks: Nat, closes: List<Nat> }
 
+pub spec fn closing(closes: [Nat], project: Int) -> Int {
+  claim result >= 0
+
+  if 0 <= project < closes.size { closes[project].value() } else { 0 }
+}
+
+// The time by which all of these projects have closed.
+pub spec fn finish(ranking: [Size], closes: [Nat]) -> Int {
+  claim result >= 0
+  claim every project in ranking { closing(closes, project) <= result }
+
+  last = ranking.last() else return 0
+  max(finish(ranking[..ranking.size - 1], closes), closing(closes, last))
+}
+
+// A student eats a project from when all that they prefer have closed, until it closes too.
+pub spec fn share(ranking: [Size], closes: [Nat], project: Int) -> Int {
+  claim 0 <= result <= finish(ranking, closes)
+  claim result == 0 or any choice in ranking { choice == project }
+
+  last = ranking.last() else return 0
+  preferred = ranking[..ranking.size - 1]
+  stay = max(closing(closes, last) - finish(preferred, closes), 0)
+  share(preferred, closes, project) + if last == project { stay } else { 0 }
+}
+
+// How much of a project the whole class eats.
+pub spec fn demand(students: [Student], closes: [Nat], project: Int) -> Int {
+  students.sum(student => share(student.ranking, closes, project))
+}
+
+// No more is eaten of a project than there is, and it closes early only if it has all been eaten.
+pub spec fn Timeline.follows_method(self, roster: Roster) -> Bool {
+  end = @ticks.value()
+  end > 0 and @closes.size == roster.projects.size and every project, time in @closes {
+    time.value() <= end
+      and demand(roster.students, @closes, project) <= roster.projects[project].capacity * end
+      and (time.value() == end
+        or demand(roster.students, @closes, project) == roster.projects[project].capacity * end)
+  }
+}
+
 pub fn eat(roster: Roster) -> Timeline {
+  claim result.follows_method(roster)
+
   var meal = Meal.new(roster)
   while meal.now.compare(meal.ticks) < 0 {
+    invariant meal.is_in_step() and meal.is_balanced(roster)
+    invariant meal.now.value() <= meal.ticks.value()
+
     eaters = count_eaters(roster.students, meal.left)
     wait = meal.time_to_next_closing(eaters)
+
+    spec coarse = meal
     meal.subdivide(wait.denominator)
+    proof subdividing_keeps_balance(roster, coarse, meal, wait.denominator.value(), eaters)
+
+    spec earlier = meal
     meal.advance(wait.numerator, eaters)
+    proof advancing_keeps_balance(roster, earlier, meal, wait.numerator.value(), eaters)
   }
 
   Timeline { ticks: meal.ticks, closes: meal.open_until }
@@ -26,34 +81,73 @@ pub fn eat(roster: Roster) -> Timeline {
 
 // Returns how many ticks a student with this ranking spends on the project.
 pub fn Timeline.time_spent(self, ranking: [Size], project: Size) -> Nat {
-  var arrival = Nat.zero()
-  for choice in ranking {
+  claim result.value() == share(ranking, @closes, project)
+
+  var arrival = Nat.zero(), spent = Nat.zero()
+  for rank, choice in ranking {
+    invariant arrival.value() == finish(ranking[..rank], @closes)
+    invariant spent.value() == share(ranking[..rank], @closes, project)
+
     if @closes[choice].compare(arrival) <= 0 { continue }
-    if choice == project { return minus(@closes[choice], arrival) }
+    if choice == project { spent = minus(@closes[choice], arrival) }
     arrival = @closes[choice]
   }
 
-  Nat.zero()
+  spent
 }
 
 // A meal in progress. `left` is what remains of each project, in ticks of one student's eating.
 type Meal { ticks: Nat, now: Nat, left: List<Nat>, open_until: List<Nat> }
 
+// A project has been open until now if any of it is left.
+spec fn Meal.is_in_step(self) -> Bool {
+  @ticks.value() > 0 and @left.size == @open_until.size and every project, time in @open_until {
+    if @left[project].value() > 0 {
+      time.value() == @now.value()
+    } else {
+      time.value() <= @now.value()
+    }
+  }
+}
+
+// What was eaten of each project and what's left of it add up to its capacity.
+spec fn Meal.is_balanced(self, roster: Roster) -> Bool {
+  @left.size == roster.projects.size and every project, left in @left {
+    demand(roster.students, @open_until, project) + left.value()
+      == roster.projects[project].capacity * @ticks.value()
+  }
+}
+
 fn Meal.new(roster: Roster) -> Meal {
+  claim result.is_in_step() and result.is_balanced(roster) and result.now.value() == 0
+
+  open_until = List.filled(roster.projects.size, Nat.zero())
+  prove every project in 0..open_until.size {
+    demand(roster.students, open_until, project) == 0
+  } by {
+    nothing_is_eaten_at_first(roster.students, open_until, project)
+  }
+
   Meal {
     ticks: Nat.from_u64(1),
     now: Nat.zero(),
     left: roster.projects.map(project => Nat.from_u64(u64(project.capacity))),
-    open_until: List.filled(roster.projects.size, Nat.zero()),
+    open_until,
   }
 }
 
 // Returns how many students are eating each project.
 fn count_eaters(students: [Student], left: [Nat]) -> List<u64> {
+  proved require every student in students { ranks_only(student.ranking, left.size) }
+  claim counts_eaters(result, students, left)
+
   var eaters = List<u64>.filled(left.size, 0)
-  for student in students {
-    rank = student.ranking.find_where(choice => not left[choice].is_zero()) else continue
-    eaters[student.ranking[rank]] += 1
+  for at, student in students {
+    invariant counts_eaters(eaters, students[..at], left)
+
+    rank = student.ranking.find_where(choice => not left[choice].is_zero())
+    proof favorite_is_first(student.ranking, left, rank else student.ranking.size)
+    if rank is some(first) { eaters[student.ranking[first]] += 1 }
   }
 
   eaters
@@ -61,20 +155,30 @@ fn count_eaters(students: [Student], left: [Nat]) -> List<u64> {
 
 // Returns the ticks until a project runs out or the meal ends, which may not be a whole number.
 fn Meal.time_to_next_closing(self, eaters: [u64]) -> Fraction {
+  proved require @now.value() <= @ticks.value(), eaters.size == @left.size
+  claim @lasts(result.numerator.value(), result.denominator.value(), eaters)
+
   var amount = minus(@ticks, @now), speed = Nat.from_u64(1)
   for project, left in @left {
+    invariant speed.value() > 0 and @lasts(amount.value(), speed.value(), eaters[..project])
+
     crowd = Nat.from_u64(eaters[project])
     if left.mul(speed).compare(amount.mul(crowd)) < 0 {
+      proof lasts_a_shorter_time(self, eaters[..project], left, crowd, amount, speed)
       amount = left
       speed = crowd
     }
   }
 
-  Fraction(amount, speed)
+  wait = Fraction(amount, speed)
+  proof lasts_a_shorter_time(self, eaters, wait.numerator, wait.denominator, amount, speed)
+  wait
 }
 
 // Splits each tick into `parts`, so that the next closing falls on a whole tick.
 fn Meal.subdivide(edit self, parts: Nat) {
+  claim is_subdivided(old self, self, parts.value())
+
   @ticks = @ticks.mul(parts)
   @now = @now.mul(parts)
   @left = @left.map(amount => amount.mul(parts))
@@ -82,8 +186,18 @@ fn Meal.subdivide(edit self, parts: Nat) {
 }
 
 fn Meal.advance(edit self, duration: Nat, eaters: [u64]) {
+  proved require @is_in_step(), eaters.size == @left.size
+  proved require every project, left in @left { duration.value() * eaters[project] <= left.value() }
+  claim is_advanced(old self, self, duration.value(), eaters)
+
   @now = @now.add(duration)
   for project in 0..@left.size {
+    invariant @left.size == (old @left).size and @open_until.size == @left.size
+    invariant every at in 0..project { has_advanced(old self, self, duration.value(), eaters, at) }
+    invariant every at in project..@left.size {
+      @left[at] == (old @left)[at] and @open_until[at] == (old @open_until)[at]
+    }
+
     if @left[project].is_zero() { continue }
     @left[project] = minus(@left[project], duration.mul(Nat.from_u64(eaters[project])))
     @open_until[project] = @now
