@@ -8,7 +8,7 @@ import ./fraction { Fraction }
 import ./naturals { minus }
 import ./roster { Roster, Student, ranks_only }
 
-part proofs/eating
+part proofs/eating, proofs/envy
 
 // Times are whole numbers of ticks, and the meal lasts `ticks` of them. A project closes when it
 // runs out, or else when the meal ends.

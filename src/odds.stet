@@ -74,3 +74,31 @@ pub fn Odds.chance_of_no_place(self, student: Size) -> Fraction {
 
   Fraction(@unplaced_tickets(student), @timeline.ticks)
 }
+
+pub proof fn same_ranking_gives_same_chances(odds: Odds, one: Size, other: Size, project: Size) {
+  require one < odds.roster.students.size, other < odds.roster.students.size
+  require project < odds.roster.projects.size
+  require odds.roster.students[one].ranking == odds.roster.students[other].ranking
+  claim odds.tickets(one, project) == odds.tickets(other, project)
+
+  odds.tickets(one, project).equals_by_value(odds.tickets(other, project))
+}
+
+// No classmate is likelier than a student to get one of that student's `top` choices.
+pub proof fn nobody_envies(odds: Odds, student: Size, classmate: Size, top: Size) {
+  require student < odds.roster.students.size, classmate < odds.roster.students.size
+  require top <= odds.roster.students[student].ranking.size
+
+  spec wanted = odds.roster.students[student].ranking[..top]
+  claim odds.owed_among(classmate, wanted) <= odds.owed_among(student, wanted)
+
+  closes = odds.timeline.closes
+  eating.eats_until_top_choices_close(odds.roster.students[student].ranking, closes, top)
+  eating.eats_only_while_open(odds.roster.students[classmate].ranking, closes, wanted)
+}
+
+// How many tickets put the student in one of the wanted projects.
+pub spec fn Odds.owed_among(self, student: Int, wanted: [Size]) -> Int {
+  range_list(0, @roster.projects.size)
+    .sum(project => if wanted.any(each => each == project) { @owed(student, project) } else { 0 })
+}
