@@ -1,4 +1,5 @@
 // Classes for the tests of several modules.
+import big { Nat }
 import random
 import ./roster { Roster }
 
@@ -39,4 +40,8 @@ pub fn crowded_class() -> Roster {
   }
 
   roster_of(capacities, rankings)
+}
+
+pub fn table_of(rows: [List<u64>]) -> List<List<Nat>> {
+  rows.map(cells => cells.map(cell => Nat.from_u64(cell)))
 }

@@ -1,6 +1,4 @@
-fn table_of(rows: [List<u64>]) -> List<List<Nat>> {
-  rows.map(cells => cells.map(cell => Nat.from_u64(cell)))
-}
+import ./samples { table_of }
 
 test "a newcomer displaces a whole chain of rows" {
   var seating = Seating(3, [1, 1, 1])
