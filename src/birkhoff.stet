@@ -18,11 +18,14 @@ pub spec fn puts(places: [Size?], row: Int, column: Int) -> Bool {
   0 <= row < places.size and is_at(places[row], column)
 }
 
-// No column gets more rows than its average, rounded up.
+// No row sits on a zero, and no column gets more rows than its average, rounded up.
 pub spec fn Layer.fits(self, table: [List<Nat>], width: Int, total: Int) -> Bool {
-  @weight.value() > 0 and @columns.size == table.size and every column in 0..width {
-    headcount(@columns, column) * total < column_sum(table, column) + total
-  }
+  @weight.value() > 0
+    and @columns.size == table.size
+    and (every row, place in @columns { place is some(column) and allows(table, row, column) })
+    and every column in 0..width {
+      headcount(@columns, column) * total < column_sum(table, column) + total
+    }
 }
 
 // Once it's padded, every row of the table has the same weight left, and so has every seat. Hall's
@@ -45,6 +48,7 @@ pub fn decompose(table: [List<Nat>], width: Size, total: Nat) -> List<Layer> {
   while not weight_left.is_zero() {
     invariant seated.suits(left) and seated.seats == seats and left.size >= table.size
     invariant shares_out(left, width + 1, weight_left.value())
+    invariant every row in 0..table.size { cell_value(left[row], width) == 0 }
     invariant total_weight(layers) + weight_left.value() == total.value()
     invariant every layer in layers { layer.fits(table, width, total.value()) }
     invariant every row in 0..table.size {
@@ -61,6 +65,10 @@ pub fn decompose(table: [List<Nat>], width: Size, total: Nat) -> List<Layer> {
     }
 
     prove every column in 0..width { headcount(layer.columns, column) <= seats[column] }
+    prove every row in 0..table.size {
+      every column in 0..width { weight_at(layers, row, column) >= 0 }
+    }
+
     prove layer.fits(table, width, total.value())
     peel(edit left, edit seated, layer.weight)
     weight_left = minus(weight_left, layer.weight)

@@ -102,3 +102,9 @@ pub spec fn Odds.owed_among(self, student: Int, wanted: [Size]) -> Int {
   range_list(0, @roster.projects.size)
     .sum(project => if wanted.any(each => each == project) { @owed(student, project) } else { 0 })
 }
+
+pub proof fn Odds.fits_capacity(self, project: Int) {
+  require 0 <= project < @roster.projects.size
+  claim range_list(0, @roster.students.size).sum(student => @owed(student, project))
+    <= @roster.projects[project].capacity * @total()
+}

@@ -51,7 +51,7 @@ pub fn pad(table: [List<Nat>], width: Size, total: Nat) -> Padded {
 
 pub spec fn extends(padded: [List<Nat>], table: [List<Nat>]) -> Bool {
   padded.size >= table.size and every row, cells in table {
-    every column, cell in cells { cell_value(padded[row], column) == cell.value() }
+    every column in 0..=cells.size { cell_value(padded[row], column) == cell_value(cells, column) }
   }
 }
 

@@ -1,0 +1,112 @@
+// A weighted list of assignments that delivers exactly the published odds.
+import big { Nat }
+import ./birkhoff { Layer, puts }
+import ./fraction { Fraction }
+import ./odds { Odds }
+import ./padding { cell_value, column_sum, row_sum, shares_out }
+import ./roster { Roster }
+import ./seating { headcount }
+
+part proofs/lottery
+
+// `places` has each student's project, or none if they get no place.
+pub data Assignment { tickets: Nat, places: List<Size?> }
+
+pub type Lottery { pub readonly odds: Odds, pub readonly assignments: List<Assignment> }
+  claim every assignment in @assignments { assignment.is_allowed(@odds.roster) }
+  claim ticket_count(@assignments) == @odds.total()
+  claim every student in 0..@odds.roster.students.size {
+    every project in 0..@odds.roster.projects.size {
+      tickets_for(@assignments, student, project) == @odds.owed(student, project)
+    }
+  }
+
+// It can be drawn, it only gives students projects that they listed, and it overfills none.
+pub spec fn Assignment.is_allowed(self, roster: Roster) -> Bool {
+  @tickets.value() > 0
+    and @places.size == roster.students.size
+    and (every student, place in @places {
+      if place is some(project) { roster.students[student].ranking.has(project) }
+    })
+    and every at, project in roster.projects { headcount(@places, at) <= project.capacity }
+}
+
+pub spec fn ticket_count(assignments: [Assignment]) -> Int {
+  assignments.sum(each => each.tickets.value())
+}
+
+pub spec fn tickets_for(assignments: [Assignment], student: Int, project: Int) -> Int {
+  assignments.sum(each => if puts(each.places, student, project) {
+    each.tickets.value()
+  } else {
+    0
+  })
+}
+
+pub fn Lottery.new(take odds: Odds) -> Lottery {
+  claim identical(result.odds, old odds)
+
+  no_place = odds.roster.projects.size
+  table = ticket_table(odds)
+  layers = birkhoff.decompose(table, no_place + 1, odds.total_tickets())
+
+  spec all_layers = layers
+  var assignments = List<Assignment>()
+  for at, layer in take layers {
+    invariant are_read_from(assignments, all_layers[..at], no_place)
+
+    assignments.push(to_assignment(layer, no_place))
+  }
+
+  proof layers_deliver_odds(odds, table, all_layers, assignments)
+  Lottery { odds, assignments }
+}
+
+// Returns the chance that the assignment at this position is drawn.
+pub fn Lottery.chance(self, assignment: Size) -> Fraction {
+  require assignment < @assignments.size
+  claim result.equals(@assignments[assignment].tickets.value(), @odds.total())
+
+  Fraction(@assignments[assignment].tickets, @odds.total_tickets())
+}
+
+// Returns a row for each student, with a column for each project, and a last one for no place.
+fn ticket_table(odds: Odds) -> List<List<Nat>> {
+  claim result.size == odds.roster.students.size and tabulates(result, odds)
+
+  var table = List<List<Nat>>()
+  for student in 0..odds.roster.students.size {
+    invariant table.size == student and tabulates(table, odds)
+
+    table.push(ticket_row(odds, student))
+  }
+
+  table
+}
+
+fn ticket_row(odds: Odds, student: Size) -> List<Nat> {
+  require student < odds.roster.students.size
+  claim result.size == odds.roster.projects.size + 1 and row_sum(result) == odds.total()
+  claim every project in 0..result.size - 1 {
+    result[project].value() == odds.owed(student, project)
+  }
+
+  var cells = List<Nat>()
+  for project in 0..odds.roster.projects.size {
+    invariant row_sum(cells) == range_list(0, project).sum(each => odds.owed(student, each))
+
+    cells.push(odds.tickets(student, project))
+  }
+
+  cells.push(odds.unplaced_tickets(student))
+  cells
+}
+
+fn to_assignment(layer: Layer, no_place: Size) -> Assignment {
+  claim is_read_from(result, layer, no_place)
+
+  Assignment {
+    tickets: layer.weight,
+    places: layer.columns.map(column => if column == no_place { none } else { column }),
+  }
+}

@@ -1,0 +1,64 @@
+import ./samples { crowded_class, roster_of, small_class }
+
+// Counts up the spec's promises from the assignments themselves.
+fn check_promises(roster: Roster) {
+  lottery = Lottery(Odds(roster))
+  var won = List.filled(roster.students.size, List.filled(roster.projects.size, Nat.zero()))
+  var total = Nat.zero()
+  for assignment in lottery.assignments {
+    total = total.add(assignment.tickets)
+    expect assignment.places.size == roster.students.size
+    for at, project in roster.projects {
+      expect assignment.places.count(place => place == at) <= project.capacity
+    }
+
+    for student, place in assignment.places {
+      project = place else continue
+      expect roster.students[student].ranking.has(project)
+      won[student][project] = won[student][project].add(assignment.tickets)
+    }
+  }
+
+  expect total == lottery.odds.total_tickets()
+  for student, row in won {
+    for project, tickets in row { expect tickets == lottery.odds.tickets(student, project) }
+  }
+}
+
+test "a lottery is found for a small class, and keeps every promise" (seed: Int) {
+  check_promises(small_class(seed))
+}
+
+test "a lottery is found for every class of three students and two projects" {
+  rankings: List<List<Int>> = [[], [0], [1], [0, 1], [1, 0]]
+  check_promises(
+    roster_of(
+      [each(0..3), each(0..3)],
+      [rankings[each(0..5)], rankings[each(0..5)], rankings[each(0..5)]],
+    )
+  )
+}
+
+test "a lottery is found when the tickets outgrow 64 bits" { check_promises(crowded_class()) }
+
+test "three students take equal turns at one place" {
+  lottery = Lottery(Odds(roster_of([1], [[0], [0], [0]])))
+  expect lottery.assignments.map(each => each.places)
+    == [[0, none, none], [none, 0, none], [none, none, 0]]
+  expect "{lottery.chance(each(0..3))}" == "1/3"
+}
+
+test "a class with no students or no projects has one assignment" {
+  expect Lottery(Odds(roster_of([2], []))).assignments.map(each => each.places) == [[]]
+  expect Lottery(Odds(roster_of([], [[]]))).assignments.map(each => each.places) == [[none]]
+}
+
+test "luck changes a team's size, or how many get no place, by at most one" (seed: Int) {
+  lottery = Lottery(Odds(small_class(seed)))
+  var places: List<Size?> = [none]
+  for project in 0..lottery.odds.roster.projects.size { places.push(project) }
+  for place in places {
+    sizes = lottery.assignments.map(each => each.places.count(given => given == place)).sorted()
+    expect sizes[sizes.size - 1] - sizes[0] <= 1
+  }
+}

@@ -1,0 +1,71 @@
+// Carries what's known of a table's layers over to the assignments that are read from them.
+part of lottery
+
+spec fn tabulates(table: [List<Nat>], odds: Odds) -> Bool {
+  shares_out(table, odds.roster.projects.size + 1, odds.total()) and every student, cells in table {
+    every project in 0..odds.roster.projects.size {
+      cell_value(cells, project) == odds.owed(student, project)
+    }
+  }
+}
+
+spec fn is_read_from(assignment: Assignment, layer: Layer, no_place: Size) -> Bool {
+  assignment.tickets == layer.weight
+    and assignment.places.size == layer.columns.size
+    and every student, column in layer.columns {
+      if column == no_place {
+        assignment.places[student] is none
+      } else {
+        assignment.places[student] == column
+      }
+    }
+}
+
+spec fn are_read_from(assignments: [Assignment], layers: [Layer], no_place: Size) -> Bool {
+  assignments.size == layers.size
+    and every at, layer in layers { is_read_from(assignments[at], layer, no_place) }
+}
+
+proof fn layers_deliver_odds(
+  odds: Odds,
+  table: [List<Nat>],
+  layers: [Layer],
+  assignments: [Assignment],
+) {
+  spec no_place = odds.roster.projects.size
+
+  require table.size == odds.roster.students.size, tabulates(table, odds)
+  require every layer in layers { layer.fits(table, no_place + 1, odds.total()) }
+  require are_read_from(assignments, layers, no_place)
+
+  claim every assignment in assignments { assignment.is_allowed(odds.roster) }
+  claim ticket_count(assignments) == birkhoff.total_weight(layers)
+  claim every student in 0..table.size {
+    every project in 0..no_place {
+      tickets_for(assignments, student, project) == birkhoff.weight_at(layers, student, project)
+    }
+  }
+
+  if layers.size > 0 {
+    last = layers.size - 1
+    layers_deliver_odds(odds, table, layers[..last], assignments[..last])
+    layer_is_allowed(odds, table, layers[last], assignments[last])
+  }
+}
+
+proof fn layer_is_allowed(odds: Odds, table: [List<Nat>], layer: Layer, assignment: Assignment) {
+  spec no_place = odds.roster.projects.size
+
+  require table.size == odds.roster.students.size, tabulates(table, odds)
+  require layer.fits(table, no_place + 1, odds.total()), is_read_from(assignment, layer, no_place)
+
+  claim assignment.is_allowed(odds.roster)
+
+  prove every at, project in odds.roster.projects {
+    headcount(assignment.places, at) <= project.capacity
+  } by {
+    odds.fits_capacity(at)
+    prove column_sum(table, at) == range_list(0, table.size).sum(student => odds.owed(student, at))
+    prove headcount(assignment.places, at) == headcount(layer.columns, at)
+  }
+}
