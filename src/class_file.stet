@@ -1,0 +1,72 @@
+// Reads a class from CSV. Each row is one of these, and they may come in any order:
+//
+//     project,NAME,CAPACITY
+//     student,NAME,FIRST CHOICE,SECOND CHOICE,...
+import csv
+import unicode
+import ./roster { Capacity, Refusal, Roster }
+
+pub data Mistake { line: Size, problem: Problem }
+
+pub type Problem =
+  | bad_csv(csv.ErrorKind)
+  | unknown_row
+  | bad_project_row
+  | bad_capacity(Text)
+  | refused(Refusal)
+
+pub Mistake is Shown {
+  fn text(self) -> Text {
+    reason: Text = match @problem {
+      :bad_csv(kind) => "{kind.message()}"
+      :unknown_row => "a row must start with \"project,\" or \"student,\""
+      :bad_project_row => "expected project,NAME,CAPACITY"
+      :bad_capacity(cell) => "\"{cell}\" isn't a whole number of places from 0 to {Int.max_value()}"
+      :refused(refusal) => refusal.text()
+    }
+
+    "line {@line}: {reason}"
+  }
+}
+
+data StudentRow { line: Size, name: Text, choices: List<Text> }
+
+pub fn parse(text: Str) -> Roster fails Mistake {
+  var class = Roster.new(), students = List<StudentRow>(), reader = csv.reader(text, ',')
+  while next_row(edit reader) {
+    line = reader.line
+    cells = reader.row.map(cell => "{unicode.trim(cell)}")
+    if cells.all(cell => cell.is_empty()) { continue }
+    [kind, name, ..] = cells else fail Mistake { line, problem: :unknown_row }
+
+    // A spreadsheet pads its short rows, and a form leaves a gap for a choice that was skipped.
+    details = cells[2..].filter(cell => not cell.is_empty())
+    match kind.lower_ascii() {
+      "project" => add_project(edit class, name, details) catch problem {
+        fail Mistake { line, problem }
+      }
+      "student" => students.push(StudentRow { line, name, choices: details })
+      else => fail Mistake { line, problem: :unknown_row }
+    }
+  }
+
+  for row in students {
+    class.add_student(row.name, row.choices) catch refusal {
+      fail Mistake { line: row.line, problem: :refused(refusal) }
+    }
+  }
+
+  class
+}
+
+fn next_row(edit reader: csv.Reader) -> Bool {
+  reader.next() catch e { fail Mistake { line: e.line, problem: :bad_csv(e.kind) } }
+}
+
+fn add_project(edit class: Roster, name: Str, details: [Text]) {
+  [cell] = details else fail Problem.bad_project_row
+  capacity = parse_capacity(cell) else fail Problem.bad_capacity(cell)
+  class.add_project(name, capacity) catch refusal { fail Problem.refused(refusal) }
+}
+
+fn parse_capacity(cell: Str) -> Capacity? { Capacity.of(try cell.to_int()) }
