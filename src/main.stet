@@ -3,21 +3,34 @@ import cli
 import io
 import system
 import ./class_file
+import ./lottery { Lottery }
 import ./odds { Odds }
 import ./report
 
 // Shares out project places fairly. FILE is a CSV file whose rows are project,NAME,CAPACITY or
 // student,NAME,FIRST CHOICE,SECOND CHOICE and so on.
 type Command =
-  | odds(file: cli.File)  // show each student's exact chances
+  | odds(file: cli.File)               // show each student's exact chances
+  | lottery(file: cli.File)            // list every assignment that can be drawn
+  | draw(file: cli.File, DrawOptions)  // draw one by --seed TEXT, and show odds and places
+
+data DrawOptions {
+  seed: Seed,  // any text, chosen after the lottery is published
+}
+
+// A blank seed is most likely an unset shell variable, and anyone could predict its draw.
+type Seed = Text where not it.is_blank(), "can't be blank"
 
 Command is cli.Cli
+DrawOptions is cli.Cli { seed as "--seed TEXT" }
 
 fn read_odds(file: cli.File) -> Odds { Odds(class_file.parse(io.read_text(file.path()))) }
 
 fn run(command: Command) -> Text {
   match command {
     :odds(file) => report.of_odds(read_odds(file))
+    :lottery(file) => report.of_lottery(Lottery(read_odds(file)))
+    :draw(file, options) => report.of_draw(Lottery(read_odds(file)), options.seed)
   }
 }
 

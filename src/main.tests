@@ -33,6 +33,71 @@ test "odds shows each student's chances, in the order of their ranking" with sce
   })
 }
 
+test "lottery lists the assignments with their chances and tickets" with scenarios {
+  expected = """
+    Assignment 1: chance 1/2, tickets 0 to 1
+      Chat        Ann
+      Maps        Cy
+      (no place)  Bo; Dee
+
+    Assignment 2: chance 1/4, tickets 2 to 2
+      Chat        Bo
+      Maps        Cy
+      (no place)  Ann; Dee
+
+    Assignment 3: chance 1/4, tickets 3 to 3
+      Chat        Bo
+      Maps        Ann
+      (no place)  Cy; Dee
+
+    """
+  with_tool(() => {
+    expect run_command("lottery class.csv") == CommandResult { stdout: expected }
+  })
+}
+
+test "draw shows each student their place beside their odds" with scenarios {
+  expected = """
+    Seed        4 1 6 2
+    Ticket      1
+    Assignment  1 of 3
+
+    Student  Place       Choice      Chance  Exactly
+    Ann      Chat        Chat         50.0%  1/2
+                         Maps         25.0%  1/4
+                         (no place)   25.0%  1/4
+    Bo       (no place)  Chat         50.0%  1/2
+                         (no place)   50.0%  1/2
+    Cy       Maps        Maps         75.0%  3/4
+                         Chat          0.0%  0
+                         (no place)   25.0%  1/4
+    Dee      (no place)  (no place)  100.0%  1
+
+    """
+  with_tool(() => {
+    expect run_command("draw class.csv --seed '4 1 6 2'") == CommandResult { stdout: expected }
+  })
+}
+
+test "there's no draw without a seed" with scenarios {
+  with_tool(() => {
+    expect run_command("draw class.csv")
+      == CommandResult { exit_code: 2, stderr: "fair-odds: --seed is needed (see --help)\n" }
+    expect run_command("draw class.csv --seed=")
+      == CommandResult { exit_code: 2, stderr: "fair-odds: --seed: can't be blank (see --help)\n" }
+  })
+}
+
+test "every command takes an empty class, and lets no name control the terminal" with scenarios {
+  command = each("odds", "lottery", "draw --seed 1")
+  contents = each("", "project,A\u{1b}[2J,1\nstudent,B\u{1b}[2J,A\u{1b}[2J")
+  with_tool(() => {
+    write_file("odd.csv", contents)
+    ended = run_command("{command} odd.csv")
+    expect ended.exit_code == 0 and not ended.stdout.contains("\u{1b}")
+  })
+}
+
 test "a mistake in the class exits with 1, and a file that can't be read with 2" with scenarios {
   with_tool(() => {
     write_file("typo.csv", "{class}\nstudent,Eli,Mpas")

@@ -1,6 +1,9 @@
 // What a class is shown, as plain text.
+import big
 import unicode
+import ./draw { Draw }
 import ./fraction { Fraction }
+import ./lottery { Lottery }
 import ./odds { Odds }
 import ./roster { Roster }
 
@@ -9,6 +12,54 @@ pub fn of_odds(odds: Odds) -> Text {
   var rows: List<List<Text>> = [["Student", "Choice", "Chance", "Exactly"]]
   for at, student in odds.roster.students { rows.append(chance_rows(odds, at, [student.name])) }
   unicode.format_table(rows, [:left, :left, :right])
+}
+
+// Lists every assignment that can be drawn, with its chance, its tickets and its teams.
+pub fn of_lottery(lottery: Lottery) -> Text {
+  var text = "", first_ticket = big.Integer.from_int(0)
+  for at, assignment in lottery.assignments {
+    next_ticket = first_ticket.add(assignment.tickets.to_integer())
+    if at > 0 { text.add("\n") }
+    text.add("Assignment {at + 1}: chance {lottery.chance(at)}, ")
+    text.add("tickets {first_ticket} to {next_ticket.sub_int(1)}\n")
+    text.add(teams(lottery.odds.roster, assignment.places))
+    first_ticket = next_ticket
+  }
+
+  text
+}
+
+// Makes the draw, and shows each student their place beside their odds.
+pub fn of_draw(lottery: Lottery, seed: Str) -> Text {
+  drawn = Draw(lottery, seed)
+  roster = lottery.odds.roster
+  var rows: List<List<Text>> = [["Student", "Place", "Choice", "Chance", "Exactly"]]
+  for at, student in roster.students {
+    rows.append(chance_rows(lottery.odds, at, [student.name, place_name(roster, drawn.places[at])]))
+  }
+
+  summary: List<List<Text>> = [
+    ["Seed", seed],
+    ["Ticket", "{drawn.ticket}"],
+    ["Assignment", "{drawn.assignment + 1} of {lottery.assignments.size}"],
+  ]
+  "{unicode.format_table(summary, [])}\n{unicode.format_table(rows, [:left, :left, :left, :right])}"
+}
+
+// Leaves out the projects that nobody gets. Names are joined by semicolons, as some have commas.
+fn teams(roster: Roster, places: [Size?]) -> Text {
+  var members = Map<Size?, List<Str>>()
+  for student, place in places {
+    members.get_or_insert(place, []).push(roster.students[student].name)
+  }
+
+  in_order = members.keys().sorted_by(place => place else roster.projects.size)
+  var rows = List<List<Text>>()
+  for place in in_order {
+    rows.push(["", place_name(roster, place), members[place].join("; ")])
+  }
+
+  unicode.format_table(rows, [])
 }
 
 // Returns a row for each of a student's choices, and one for no place if that can happen. Only the
