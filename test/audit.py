@@ -1,0 +1,111 @@
+#!/usr/bin/env python3
+"""Audits what the built program prints for a large class, as a doubtful student would."""
+import hashlib
+import itertools
+import os
+import random
+import re
+import subprocess
+from collections import Counter
+from fractions import Fraction
+
+NO_PLACE = "(no place)"
+SEED = "3 1 4 1 5"
+
+
+def make_class(students, projects):
+    """Most students want the first few projects."""
+    rng = random.Random(1)
+    capacities = {f"p{i}": rng.randint(0, 2 * students // projects) for i in range(projects)}
+    rankings = {}
+    for student in range(students):
+        order = sorted(range(projects), key=lambda i: rng.random() * (i + 1))
+        rankings[f"s{student}"] = [f"p{i}" for i in order[: rng.randint(0, projects)]]
+    return capacities, rankings
+
+
+def run(*arguments):
+    return subprocess.check_output([os.environ["PROGRAM"], *arguments, "class.csv"], text=True)
+
+
+def probabilistic_serial(capacities, rankings):
+    left, time_left, chances = dict(capacities), Fraction(1), Counter()
+    while time_left > 0:
+        eating = {
+            student: next((project for project in ranking if left[project] > 0), NO_PLACE)
+            for student, ranking in rankings.items()
+        }
+        crowds = Counter(place for place in eating.values() if place != NO_PLACE)
+        step = min([time_left] + [Fraction(left[project], n) for project, n in crowds.items()])
+        for pair in eating.items():
+            chances[pair] += step
+        for project, crowd in crowds.items():
+            left[project] -= step * crowd
+        time_left -= step
+    return dict(chances)
+
+
+def winning_ticket(seed, total):
+    bits = total.bit_length()
+    digests = (hashlib.sha256(f"{i}:{seed}".encode()).digest() for i in itertools.count())
+    while True:
+        number = int.from_bytes(b"".join(itertools.islice(digests, (bits + 255) // 256)), "big")
+        if number % 2**bits < total:
+            return number % 2**bits
+
+
+def read_table(text):
+    """Returns the chances that aren't zero, and each student's cell in the second column."""
+    chances, second_column = {}, {}
+    for line in text.splitlines()[1:]:
+        cells = re.split(" {2,}", line)
+        if cells[0]:
+            student = cells[0]
+            second_column[student] = cells[1]
+        if cells[-1] != "0":
+            chances[student, cells[-3]] = Fraction(cells[-1])
+    return chances, second_column
+
+
+def read_assignment(text):
+    heading, *teams = text.splitlines()
+    chance, first, last = re.search(r"chance (\S+), tickets (\d+) to (\d+)", heading).groups()
+    pairs = []
+    for team in teams:
+        _, place, members = re.split(" {2,}", team)
+        pairs += [(student, place) for student in members.split("; ")]
+    return Fraction(chance), int(first), int(last) + 1, pairs
+
+
+def audit(capacities, rankings):
+    with open("class.csv", "w") as file:
+        for project, capacity in capacities.items():
+            print("project", project, capacity, sep=",", file=file)
+        for student, ranking in rankings.items():
+            print("student", student, *ranking, sep=",", file=file)
+
+    published, _ = read_table(run("odds"))
+    assert published == probabilistic_serial(capacities, rankings)
+
+    lottery = [read_assignment(text) for text in run("lottery").split("\n\n")]
+    total, dealt, won = lottery[-1][2], 0, Counter()
+    for chance, first, end, pairs in lottery:
+        assert first == dealt and chance == Fraction(end - first, total) > 0
+        assert len(pairs) == len(dict(pairs)) == len(rankings)
+        sizes = Counter(place for _, place in pairs)
+        assert all(sizes[project] <= capacity for project, capacity in capacities.items())
+        for student, place in pairs:
+            assert place == NO_PLACE or place in rankings[student]
+            won[student, place] += end - first
+        dealt = end
+    assert {pair: Fraction(tickets, total) for pair, tickets in won.items()} == published
+
+    summary, table = run("draw", "--seed", SEED).split("\n\n")
+    ticket = winning_ticket(SEED, total)
+    [places] = [dict(pairs) for _, first, end, pairs in lottery if first <= ticket < end]
+    assert f"Ticket      {ticket}\n" in summary
+    assert read_table(table) == (published, places)
+
+
+audit(*make_class(students=30, projects=6))
+audit(*make_class(students=1000, projects=120))
