@@ -42,7 +42,7 @@ pub Refusal is Shown {
 
 pub fn Roster.new() -> Roster { Roster {} }
 
-pub fn Roster.add_project(edit self, name: Str, capacity: Capacity) {
+pub fn Roster.add_project(edit self, name: Str, capacity: Capacity) fails Refusal {
   claim if fails { identical(self, old self) }
 
   key = key_for(name)
@@ -52,7 +52,7 @@ pub fn Roster.add_project(edit self, name: Str, capacity: Capacity) {
 }
 
 // `choices` names projects that were already added, with the favorite first. It may leave some out.
-pub fn Roster.add_student(edit self, name: Str, choices: [Text]) {
+pub fn Roster.add_student(edit self, name: Str, choices: [Text]) fails Refusal {
   claim if fails { identical(self, old self) }
 
   key = key_for(name)
