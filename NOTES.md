@@ -12,3 +12,12 @@
 5. My chances are what I'd get if we all ate our favorite remaining project at the same speed.
 6. No classmate has a better chance than I have at my first choice, or at my top two, and so on.
 7. The same class and the same seed always give the same draw, and the draw favors no ticket.
+
+## Other rules that a user would notice
+- Names that differ only in case, surrounding spaces or how an accent was typed are the same name.
+- A blank or repeated name, an unknown project or a project that's ranked twice is refused. The command stops at one such mistake, and gives its line.
+- A capacity may be 0, a ranking may be empty, and so may the whole class.
+- The file is UTF-8, with commas and no header. Its rows may come in any order, and blank rows and blank choices are skipped.
+- The order of the rows never changes the odds, but it can change which assignments deliver them.
+- A seed is used exactly as it's typed. The command refuses a blank one.
+- Percentages are rounded to a tenth, halves up. A chance that would wrongly round to 0% or 100% is shown as <0.1% or >99.9%.
