@@ -49,8 +49,9 @@ pub fn decompose(table: [List<Nat>], width: Size, total: Nat) -> List<Layer> {
     invariant seated.suits(left) and seated.seats == seats and left.size >= table.size
     invariant shares_out(left, width + 1, weight_left.value())
     invariant every row in 0..table.size { cell_value(left[row], width) == 0 }
+
+    // The layers and what's left always add up to the table.
     invariant total_weight(layers) + weight_left.value() == total.value()
-    invariant every layer in layers { layer.fits(table, width, total.value()) }
     invariant every row in 0..table.size {
       every column in 0..width {
         weight_at(layers, row, column) + cell_value(left[row], column)
@@ -85,9 +86,6 @@ fn smallest_cell(table: [List<Nat>], seated: Seating, limit: Nat) -> Nat {
 
   var smallest = limit
   for row, place in seated.columns {
-    invariant 0 < smallest.value() <= limit.value()
-      and all_have(table, seated.columns[..row], smallest.value())
-
     if place is some(column) and table[row][column].compare(smallest) < 0 {
       smallest = table[row][column]
     }
@@ -112,13 +110,6 @@ fn peel(edit table: List<List<Nat>>, edit seated: Seating, weight: Nat) {
   }
 
   for row in 0..table.size {
-    invariant seated.suits(table)
-      and seated.seats == old seated.seats
-      and table.size == (old table).size
-    invariant every done in 0..row {
-      is_peeled((old table)[done], table[done], (old seated).columns[done], weight.value())
-    }
-
     invariant every later in row..table.size {
       table[later] == (old table)[later] and seated.columns[later] == (old seated).columns[later]
     }

@@ -61,8 +61,8 @@ pub fn eat(roster: Roster) -> Timeline {
 
   var meal = Meal.new(roster)
   while meal.now.compare(meal.ticks) < 0 {
+    // Every bit of each project is accounted for, at every closing.
     invariant meal.is_in_step() and meal.is_balanced(roster)
-    invariant meal.now.value() <= meal.ticks.value()
 
     eaters = count_eaters(roster.students, meal.left)
     wait = meal.time_to_next_closing(eaters)
@@ -86,7 +86,6 @@ pub fn Timeline.time_spent(self, ranking: [Size], project: Size) -> Nat {
   var arrival = Nat.zero(), spent = Nat.zero()
   for rank, choice in ranking {
     invariant arrival.value() == finish(ranking[..rank], @closes)
-    invariant spent.value() == share(ranking[..rank], @closes, project)
 
     if @closes[choice].compare(arrival) <= 0 { continue }
     if choice == project { spent = minus(@closes[choice], arrival) }
@@ -122,11 +121,7 @@ fn Meal.new(roster: Roster) -> Meal {
   claim result.is_in_step() and result.is_balanced(roster) and result.now.value() == 0
 
   open_until = List.filled(roster.projects.size, Nat.zero())
-  prove every project in 0..open_until.size {
-    demand(roster.students, open_until, project) == 0
-  } by {
-    nothing_is_eaten_at_first(roster.students, open_until, project)
-  }
+  prove every project in 0..open_until.size { demand(roster.students, open_until, project) == 0 }
 
   Meal {
     ticks: Nat.from_u64(1),
@@ -142,9 +137,7 @@ fn count_eaters(students: [Student], left: [Nat]) -> List<u64> {
   claim counts_eaters(result, students, left)
 
   var eaters = List<u64>.filled(left.size, 0)
-  for at, student in students {
-    invariant counts_eaters(eaters, students[..at], left)
-
+  for student in students {
     rank = student.ranking.find_where(choice => not left[choice].is_zero())
     proof favorite_is_first(student.ranking, left, rank else student.ranking.size)
     if rank is some(first) { eaters[student.ranking[first]] += 1 }
@@ -192,11 +185,7 @@ fn Meal.advance(edit self, duration: Nat, eaters: [u64]) {
 
   @now = @now.add(duration)
   for project in 0..@left.size {
-    invariant @left.size == (old @left).size and @open_until.size == @left.size
     invariant every at in 0..project { has_advanced(old self, self, duration.value(), eaters, at) }
-    invariant every at in project..@left.size {
-      @left[at] == (old @left)[at] and @open_until[at] == (old @open_until)[at]
-    }
 
     if @left[project].is_zero() { continue }
     @left[project] = minus(@left[project], duration.mul(Nat.from_u64(eaters[project])))

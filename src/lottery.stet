@@ -52,11 +52,7 @@ pub fn Lottery.new(take odds: Odds) -> Lottery {
 
   spec all_layers = layers
   var assignments = List<Assignment>()
-  for at, layer in take layers {
-    invariant are_read_from(assignments, all_layers[..at], no_place)
-
-    assignments.push(to_assignment(layer, no_place))
-  }
+  for layer in take layers { assignments.push(to_assignment(layer, no_place)) }
 
   proof layers_deliver_odds(odds, table, all_layers, assignments)
   Lottery { odds, assignments }

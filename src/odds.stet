@@ -80,8 +80,6 @@ pub proof fn same_ranking_gives_same_chances(odds: Odds, one: Size, other: Size,
   require project < odds.roster.projects.size
   require odds.roster.students[one].ranking == odds.roster.students[other].ranking
   claim odds.tickets(one, project) == odds.tickets(other, project)
-
-  odds.tickets(one, project).equals_by_value(odds.tickets(other, project))
 }
 
 // No classmate is likelier than a student to get one of that student's `top` choices.

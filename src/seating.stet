@@ -55,9 +55,6 @@ pub fn Seating.complete(edit self, table: [List<Nat>]) {
   claim every place in @columns { place is not none }
 
   for row in 0..table.size {
-    invariant @seats == old @seats and @suits(table)
-    invariant every earlier in 0..row { @columns[earlier] is not none }
-
     if @columns[row] is none { @seat(row, table) }
   }
 }
@@ -110,8 +107,6 @@ fn Seating.find_chain(self, newcomer: Size, table: [List<Nat>]) -> Chain? {
     invariant @may_move(movers, newcomer, table)
 
     for row, place in @columns {
-      invariant @may_move(movers, newcomer, table)
-
       if place != origin or (place is none and row != newcomer) { continue }
       for column, cell in table[row] {
         invariant @may_move(movers, newcomer, table)

@@ -94,24 +94,11 @@ proof fn advancing_keeps_balance(
   require counts_eaters(eaters, roster.students, before.left)
   claim after.is_in_step() and after.is_balanced(roster)
 
-  prove before.runs_on(after.open_until, duration)
   prove every project in 0..eaters.size {
     demand(roster.students, after.open_until, project) + after.left[project].value()
       == roster.projects[project].capacity * after.ticks.value()
   } by {
     demand_grows(roster.students, before, after.open_until, duration, project)
-    prove if before.left[project].value() == 0 {
-      crowd_at(roster.students, before.left, project) == 0
-    }
-  }
-}
-
-proof fn nothing_is_eaten_at_first(students: [Student], closes: [Nat], project: Int) {
-  require every time in closes { time.value() == 0 }
-  claim demand(students, closes, project) == 0
-
-  prove every student in students { share(student.ranking, closes, project) == 0 } by {
-    finishes_by(student.ranking, closes, 0)
   }
 }
 
@@ -231,28 +218,12 @@ proof fn lasts_a_shorter_time(meal: Meal, eaters: [u64], a: Nat, b: Nat, c: Nat,
     meal.ticks.value() - meal.now.value(),
     1,
   )
-  prove every project, crowd in eaters {
-    a.value() * crowd <= meal.left[project].value() * b.value()
-  } by {
-    ratios_are_ordered(
-      a.value(),
-      b.value(),
-      c.value(),
-      d.value(),
-      meal.left[project].value(),
-      crowd,
-    )
-  }
 }
 
 // If a/b <= c/d and c/d <= e/f, then a/b <= e/f.
 proof fn ratios_are_ordered(a: Int, b: Int, c: Int, d: Int, e: Int, f: Int) {
   require b >= 0, d > 0, f >= 0, a * d <= c * b, c * f <= e * d
   claim a * f <= e * b
-
-  prove a * d * f <= c * b * f
-  prove c * f * b <= e * d * b
-  prove (a * f - e * b) * d <= 0
 }
 
 // A student's shares of all the projects add up to the time at which they stop eating.
