@@ -83,4 +83,4 @@ These are only tested:
 - That fractions are in lowest terms. That reducing one loses nothing is checked on every call.
 - Reading the file, matching names to projects, and all that's printed. test/audit.py checks the command's output for 1,000 students against a separate version in Python.
 
-There's no limit on a class's size, but the lottery grows roughly with its square. A draw for 1,000 students takes under a second, and one for 3,000 takes about two seconds and 300 MB.
+There's no limit on a class's size, but the lottery grows roughly with its square. With 100 projects, a draw took 0.1 seconds for 1,000 students, and 16 seconds and 2 GB for 10,000.
