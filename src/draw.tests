@@ -10,6 +10,27 @@ test "a seed always picks the same ticket" {
     == "59185554279824348752147529403838109890450062600930784348312635412800031573942"
 }
 
+// These tickets come from Python too.
+test "a seed's case, spaces, leading zeros and way of writing an accent all count" {
+  (seed, ticket) = each(
+    ("Red 7", 38),
+    ("red 7", 29),
+    ("RED 7", 89),
+    (" Red 7", 86),
+    ("Red 7 ", 6),
+    ("Red  7", 9),
+    ("Red 7\n", 96),
+    ("7", 52),
+    ("07", 95),
+    ("\u{e9}", 20),
+    ("e\u{301}", 22),
+  )
+
+  // One place for 97 students makes 97 tickets.
+  lottery = Lottery(Odds(roster_of([1], List<List<Int>>.filled(97, [0]))))
+  expect Draw(lottery, seed).ticket == Nat.from_u64(u64(ticket))
+}
+
 test "the only ticket always wins" (seed: Text) {
   expect pick_ticket(seed, Nat.from_u64(1)).is_zero()
 }

@@ -79,11 +79,22 @@ test "draw shows each student their place beside their odds" with scenarios {
   })
 }
 
+// The tickets were worked out in Python, from the recipe in README.md.
+test "draw uses and shows the seed exactly as it's typed" with scenarios {
+  (seed, ticket) = each(("Red 7", 38), (" Red 7", 86), ("Red 7 ", 6), ("07", 95), ("e\u{301}", 22))
+  students = List.filled_by(97, student => "student,s{student},Chat\n")
+  with_tool(() => {
+    write_file("crowd.csv", "project,Chat,1\n{students.join("")}")
+    printed = run_command("draw crowd.csv --seed '{seed}'").stdout
+    expect printed.starts_with("Seed        {seed}\nTicket      {ticket}\n")
+  })
+}
+
 test "there's no draw without a seed" with scenarios {
   with_tool(() => {
     expect run_command("draw class.csv")
       == CommandResult { exit_code: 2, stderr: "fair-odds: --seed is needed (see --help)\n" }
-    expect run_command("draw class.csv --seed=")
+    expect run_command("draw class.csv --seed='{each("", "  ")}'")
       == CommandResult { exit_code: 2, stderr: "fair-odds: --seed: can't be blank (see --help)\n" }
   })
 }
