@@ -1,4 +1,7 @@
+import random
+import ./odds { Odds }
 import ./roster { Project, Student }
+import ./samples { crowded_class, small_class }
 
 test "a spreadsheet's export is read, with its padding, quotes and byte-order mark" {
   rows: List<Text> = [
@@ -43,4 +46,49 @@ test "a damaged file is read or refused, and never panics" (position: u8, byte: 
   var input = copy "project,a,1\nproject,\"b\",2\nstudent,c,b,a\n".bytes
   input[Int(position) % input.size] = byte
   _ = parse(input.utf8_lossy()) catch mistake { expect 1 <= mistake.line <= 4 }
+}
+
+fn rows_of(class: Roster) -> List<Text> {
+  var rows = class.projects.map(project => "project,{project.name},{project.capacity}")
+  for student in class.students {
+    choices = student.ranking.map(project => ",{class.projects[project].name}")
+    rows.push("student,{student.name}{choices.join("")}")
+  }
+
+  rows
+}
+
+test "a class that's written out is read back the same" (seed: Int) {
+  class = small_class(seed)
+  read_back = parse(rows_of(class).join("\n"))
+  expect read_back.projects == class.projects
+  expect read_back.students == class.students
+}
+
+// Returns each student's chance of each project and of no place, in the order of their names.
+fn chances_by_name(class: Roster) -> List<Text> {
+  odds = Odds(class)
+  var lines = List<Text>()
+  for at, student in class.students {
+    lines.push("{student.name} no place {odds.chance_of_no_place(at)}")
+    for place, project in class.projects {
+      lines.push("{student.name} {project.name} {odds.chance(at, place)}")
+    }
+  }
+
+  lines.sorted()
+}
+
+fn check_shuffled(class: Roster, seed: Int) {
+  var rows = rows_of(class), rng = random.new(seed)
+  rng.shuffle(edit rows)
+  expect chances_by_name(parse(rows.join("\n"))) == chances_by_name(class)
+}
+
+test "the order of the rows never changes the odds" (class_seed: Int, order_seed: Int) {
+  check_shuffled(small_class(class_seed), order_seed)
+}
+
+test "the order of the rows doesn't change a large class's odds" {
+  check_shuffled(crowded_class(), 1)
 }
