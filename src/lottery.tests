@@ -1,3 +1,5 @@
+import codec
+import sha256
 import ./samples { crowded_class, roster_of, small_class }
 
 // Counts up the spec's promises from the assignments themselves.
@@ -61,4 +63,25 @@ test "luck changes a team's size, or how many get no place, by at most one" (see
     sizes = lottery.assignments.map(each => each.places.count(given => given == place)).sorted()
     expect sizes[sizes.size - 1] - sizes[0] <= 1
   }
+}
+
+// A digest of which tickets give which places. With the seed, that's all that decides a draw.
+fn fingerprint(classes: [Roster]) -> Text {
+  var listing = ""
+  for class in classes {
+    for assignment in Lottery(Odds(class)).assignments {
+      places = assignment.places.map(place => "{place else -1}")
+      listing.add("{assignment.tickets}: {places.join(" ")}\n")
+    }
+  }
+
+  codec.hex(sha256.sha256(listing)[..16])
+}
+
+// Many lotteries deliver the same odds, so a change to the search can keep every proof and still
+// alter draws that were published. If this fails, mend the code and leave the digests alone.
+test "a class always gets the same assignments, in the same order and with the same tickets" {
+  expect fingerprint(List.filled_by(300, seed => small_class(seed)))
+    == "830001f04f7e402618cdd9d77d928702"
+  expect fingerprint([crowded_class()]) == "b3b26c7855d7e43240eeeebc98846bae"
 }

@@ -2,6 +2,7 @@
 """Audits what the built program prints for a large class, as a doubtful student would."""
 import hashlib
 import itertools
+import json
 import os
 import random
 import re
@@ -77,7 +78,12 @@ def read_assignment(text):
     return Fraction(chance), int(first), int(last) + 1, pairs
 
 
+def fingerprint(value):
+    return hashlib.sha256(json.dumps(value, sort_keys=True).encode()).hexdigest()[:32]
+
+
 def audit(capacities, rankings):
+    """Checks every promise, and returns each assignment's tickets and places."""
     with open("class.csv", "w") as file:
         for project, capacity in capacities.items():
             print("project", project, capacity, sep=",", file=file)
@@ -105,7 +111,15 @@ def audit(capacities, rankings):
     [places] = [dict(pairs) for _, first, end, pairs in lottery if first <= ticket < end]
     assert f"Ticket      {ticket}\n" in summary
     assert read_table(table) == (published, places)
+    return [(first, end, dict(pairs)) for _, first, end, pairs in lottery]
 
 
-audit(*make_class(students=30, projects=6))
-audit(*make_class(students=1000, projects=120))
+# A published draw has to stay repeatable, so each class's lottery is pinned. If one changes, mend
+# the program and leave the digest alone.
+for students, projects, class_digest, lottery_digest in [
+    (30, 6, "217af73876f446309f63bb393a1ede4c", "10276fa3d17aa8031d60bf61d8d61a95"),
+    (1000, 120, "bcedeafd7b8926a555ecc09e29b5c869", "bcffe09404c03cf53a2891a95502637d"),
+]:
+    sample = make_class(students, projects)
+    assert fingerprint(sample) == class_digest, "this Python's random numbers make another class"
+    assert fingerprint(audit(*sample)) == lottery_digest, f"the lottery for {students} has changed"
