@@ -15,10 +15,48 @@ pub type Roster {
   student_keys: Set<Text> = Set(),
 }
   claim every student in @students { ranks_only(student.ranking, @projects.size) }
-  claim every _, project in @project_by_key { project < @projects.size }
+  // The two indexes hold the names that are in the lists, and no others.
+  claim every key, at in @project_by_key {
+    at < @projects.size and unicode.name_key(@projects[at].name) == key
+  }
+  claim every at, project in @projects { @project_by_key.get(unicode.name_key(project.name)) == at }
+  claim every key in @student_keys {
+    any student in @students { unicode.name_key(student.name) == key }
+  }
+  claim every student in @students { @student_keys.has(unicode.name_key(student.name)) }
 
 pub spec fn ranks_only(ranking: [Size], project_count: Int) -> Bool {
   every project in ranking { project < project_count }
+}
+
+pub spec fn is_blank(name: Str) -> Bool { unicode.name_key(name).is_empty() }
+
+pub spec fn is_same_name(one: Str, other: Str) -> Bool {
+  unicode.name_key(one) == unicode.name_key(other)
+}
+
+pub spec fn Roster.has_project(self, name: Str) -> Bool {
+  any project in @projects { is_same_name(project.name, name) }
+}
+
+pub spec fn Roster.has_student(self, name: Str) -> Bool {
+  any student in @students { is_same_name(student.name, name) }
+}
+
+// Each choice names a project, and no two name the same one.
+pub spec fn Roster.can_rank(self, choices: [Text]) -> Bool {
+  every rank, choice in choices {
+    not is_blank(choice)
+      and @has_project(choice)
+      and every earlier in 0..rank { not is_same_name(choices[earlier], choice) }
+  }
+}
+
+// The ranking has the projects that the choices name, in the same order.
+pub spec fn spells_out(ranking: [Size], choices: [Text], projects: [Project]) -> Bool {
+  ranking.size == choices.size and every rank, project in ranking {
+    project < projects.size and is_same_name(projects[project].name, choices[rank])
+  }
 }
 
 pub type Refusal =
@@ -40,9 +78,21 @@ pub Refusal is Shown {
   }
 }
 
-pub fn Roster.new() -> Roster { Roster {} }
+pub fn Roster.new() -> Roster {
+  claim result.projects.is_empty() and result.students.is_empty()
+
+  Roster {}
+}
 
 pub fn Roster.add_project(edit self, name: Str, capacity: Capacity) fails Refusal {
+  claim never panics
+  claim terminates
+  claim succeeds == (not is_blank(name) and not (old self).has_project(name))
+  claim if succeeds {
+    @projects == old @projects + [Project { name: unicode.trim(name), capacity }]
+      and @students == old @students
+  }
+
   claim if fails { identical(self, old self) }
 
   key = key_for(name)
@@ -53,13 +103,27 @@ pub fn Roster.add_project(edit self, name: Str, capacity: Capacity) fails Refusa
 
 // `choices` names projects that were already added, with the favorite first. It may leave some out.
 pub fn Roster.add_student(edit self, name: Str, choices: [Text]) fails Refusal {
+  claim never panics
+  claim terminates
+  claim succeeds
+    == (not is_blank(name) and not (old self).has_student(name) and (old self).can_rank(choices))
+  claim if succeeds {
+    @students.last() is some(added)
+      and @students == old @students + [added]
+      and added.name == unicode.trim(name)
+      and spells_out(added.ranking, choices, @projects)
+      and @projects == old @projects
+  }
+
   claim if fails { identical(self, old self) }
 
   key = key_for(name)
   if @student_keys.has(key) { fail Refusal.duplicate_student(name) }
 
   var ranking = List<Size>()
-  for choice in choices {
+  for rank, choice in choices {
+    invariant @can_rank(choices[..rank]) and spells_out(ranking, choices[..rank], @projects)
+
     project = @project_by_key.get(key_for(choice)) else fail Refusal.unknown_project(choice)
     if ranking.has(project) { fail Refusal.ranked_twice(choice) }
     ranking.push(project)
