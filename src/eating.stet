@@ -8,7 +8,7 @@ import ./fraction { Fraction }
 import ./naturals { minus }
 import ./roster { Roster, Student, ranks_only }
 
-part proofs/eating, proofs/envy
+part proofs/eating, proofs/ending, proofs/envy
 
 // Times are whole numbers of ticks, and the meal lasts `ticks` of them. A project closes when it
 // runs out, or else when the meal ends.
@@ -63,6 +63,7 @@ pub fn eat(roster: Roster) -> Timeline {
   while meal.now.compare(meal.ticks) < 0 {
     // Every bit of each project is accounted for, at every closing.
     invariant meal.is_in_step() and meal.is_balanced(roster)
+    decreases meal.closings_to_come()
 
     eaters = count_eaters(roster.students, meal.left)
     wait = meal.time_to_next_closing(eaters)
@@ -74,6 +75,7 @@ pub fn eat(roster: Roster) -> Timeline {
     spec earlier = meal
     meal.advance(wait.numerator, eaters)
     proof advancing_keeps_balance(roster, earlier, meal, wait.numerator.value(), eaters)
+    proof something_closes(roster, coarse, earlier, meal, wait, eaters)
   }
 
   Timeline { ticks: meal.ticks, closes: meal.open_until }
@@ -150,10 +152,12 @@ fn count_eaters(students: [Student], left: [Nat]) -> List<u64> {
 fn Meal.time_to_next_closing(self, eaters: [u64]) -> Fraction {
   proved require @now.value() <= @ticks.value(), eaters.size == @left.size
   claim @lasts(result.numerator.value(), result.denominator.value(), eaters)
+  claim @closes_after(result.numerator.value(), result.denominator.value(), eaters)
 
   var amount = minus(@ticks, @now), speed = Nat.from_u64(1)
   for project, left in @left {
     invariant speed.value() > 0 and @lasts(amount.value(), speed.value(), eaters[..project])
+    invariant @closes_after(amount.value(), speed.value(), eaters)
 
     crowd = Nat.from_u64(eaters[project])
     if left.mul(speed).compare(amount.mul(crowd)) < 0 {
@@ -163,8 +167,9 @@ fn Meal.time_to_next_closing(self, eaters: [u64]) -> Fraction {
     }
   }
 
-  wait = Fraction(amount, speed)
+  wait = Fraction.by_euclid(amount, speed)
   proof lasts_a_shorter_time(self, eaters, wait.numerator, wait.denominator, amount, speed)
+  proof closes_after_equal_time(self, eaters, wait, amount.value(), speed.value())
   wait
 }
 

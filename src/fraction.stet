@@ -15,8 +15,57 @@ pub fn Fraction.new(part: Nat, whole: Nat) -> Fraction {
   Fraction { numerator: divide_exactly(part, common), denominator: divide_exactly(whole, common) }
 }
 
+// Gives what `new` does, but is proved to return, which `Nat.gcd` isn't. It's the slower of the two
+// when both numbers are long.
+pub fn Fraction.by_euclid(part: Nat, whole: Nat) -> Fraction {
+  proved require whole.value() > 0
+  claim never panics except ["deep recursion"]
+  claim terminates
+  claim result.equals(part.value(), whole.value())
+
+  common = common_factor(part, whole)
+  Fraction { numerator: divide_exactly(part, common), denominator: divide_exactly(whole, common) }
+}
+
 pub spec fn Fraction.equals(self, part: Int, whole: Int) -> Bool {
   @numerator.value() * whole == part * @denominator.value()
+}
+
+fn common_factor(part: Nat, whole: Nat) -> Nat {
+  proved require whole.value() > 0
+  claim divides(result.value(), part.value()) and divides(result.value(), whole.value())
+
+  var dividend = part, divisor = whole
+  while dividend.div_rem(divisor) is some(division) {
+    invariant euclid(dividend.value(), divisor.value()) == euclid(part.value(), whole.value())
+    decreases divisor.value()
+
+    dividend = replace(edit divisor, division.remainder)
+  }
+
+  proof euclid_divides_both(part.value(), whole.value())
+  dividend
+}
+
+spec fn divides(factor: Int, number: Int) -> Bool { factor > 0 and number % factor == 0 }
+
+spec fn euclid(a: Int, b: Int) -> Int {
+  require a >= 0, b >= 0
+  decreases b
+
+  if b == 0 { a } else { euclid(b, a % b) }
+}
+
+proof fn euclid_divides_both(a: Int, b: Int) {
+  require a >= 0, b >= 0, a + b > 0
+  decreases b
+  claim divides(euclid(a, b), a) and divides(euclid(a, b), b)
+
+  if b > 0 {
+    euclid_divides_both(b, a % b)
+    common = euclid(a, b)
+    prove a == common * (a / b * (b / common) + a % b / common)
+  }
 }
 
 fn divide_exactly(number: Nat, factor: Nat) -> Nat {

@@ -19,3 +19,9 @@ test "only an impossible chance is 0%, and only a certain one is 100%" {
   expect over(1999, 2000).percent() == ">99.9%"
   expect over(5, 5).percent() == "100.0%"
 }
+
+test "Euclid's way gives the same lowest terms" (part: Nat, whole: Nat, factor: u64) {
+  if whole.is_zero() or factor == 0 { return }
+  scale = Nat.from_u64(factor)
+  expect Fraction.by_euclid(part.mul(scale), whole.mul(scale)) == Fraction(part, whole)
+}

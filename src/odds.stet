@@ -23,6 +23,8 @@ pub spec fn Odds.owed(self, student: Int, project: Int) -> Int {
 }
 
 pub fn Odds.new(take roster: Roster) -> Odds {
+  claim never panics except ["deep recursion"]  // Very long numbers are multiplied by halves.
+  claim terminates
   claim identical(result.roster, old roster)
 
   timeline = eating.eat(roster)
