@@ -2,6 +2,8 @@
 // a column where its cell isn't zero.
 import big { Nat }
 
+part proofs/chains
+
 pub type Seating {
   pub readonly seats: List<Size>,     // for each column
   pub readonly columns: List<Size?>,  // where each row sits
@@ -60,10 +62,12 @@ pub fn Seating.complete(edit self, table: [List<Nat>]) {
 }
 
 // A way to make room: `movers[column]` moves into the column, and leaves a seat free for the next.
-data Chain { free_column: Size, movers: List<Size?> }
+// `found` numbers the columns in the order that the search reached them.
+data Chain { free_column: Size, movers: List<Size?>, found: ProofOnly<List<Int>> }
 
 fn Seating.seat(edit self, newcomer: Size, table: [List<Nat>]) {
-  proved require @suits(table), newcomer < table.size
+  proved require @suits(table), newcomer < table.size, @columns[newcomer] is none
+  claim terminates
   claim @seats == old @seats and @suits(table) and @columns[newcomer] is not none
   claim every row, place in old @columns { place is none or @columns[row] is not none }
 
@@ -73,10 +77,12 @@ fn Seating.seat(edit self, newcomer: Size, table: [List<Nat>]) {
     invariant @seats == old @seats and @suits(table) and @may_move(chain.movers, newcomer, table)
     invariant every row, place in old @columns { place is none or @columns[row] is not none }
     invariant column < @seats.size and @taken[column] < @seats[column]
+    invariant chain.movers[column] is not none and chain.found.size == @seats.size
+    invariant leads_back(chain.movers, chain.found, @columns, chain.found[column] + 1)
+    decreases chain.found[column]
 
     mover = chain.movers[column] else panic("a chain leads back to the newcomer")
     vacated = @columns[mover]
-    if vacated == column { panic("a chain has no cycle") }
     @move(mover, column)
     column = vacated else return
   }
@@ -99,21 +105,37 @@ fn Seating.find_chain(self, newcomer: Size, table: [List<Nat>]) -> Chain? {
     @may_move(chain.movers, newcomer, table)
       and chain.free_column < @seats.size
       and @taken[chain.free_column] < @seats[chain.free_column]
+      and chain.movers[chain.free_column] is not none
+      and is_tree(chain.movers, chain.found, @columns)
   }
 
   var movers = List<Size?>.filled(@seats.size, none), reached = Deque<Size?>()
+  spec var found = List<Int>.filled(@seats.size, 0)
   reached.push_back(none)  // The search starts from the newcomer, who isn't in any column.
   while reached.pop_front() is some(origin) {
-    invariant @may_move(movers, newcomer, table)
+    invariant @may_move(movers, newcomer, table) and is_tree(movers, found, @columns)
+    invariant every place in reached.items() { is_reached(movers, place) }
+    decreases work_left(movers, reached.size)
 
+    spec work = work_left(movers, reached.size)
     for row, place in @columns {
+      invariant @may_move(movers, newcomer, table) and is_tree(movers, found, @columns)
+      invariant every queued in reached.items() { is_reached(movers, queued) }
+      invariant is_reached(movers, origin) and work_left(movers, reached.size) == work
+
       if place != origin or (place is none and row != newcomer) { continue }
       for column, cell in table[row] {
-        invariant @may_move(movers, newcomer, table)
+        invariant @may_move(movers, newcomer, table) and is_tree(movers, found, @columns)
+        invariant every queued in reached.items() { is_reached(movers, queued) }
+        invariant is_reached(movers, origin) and work_left(movers, reached.size) == work
 
         if cell.is_zero() or movers[column] is not none { continue }
+        spec found[column] = reached_count(movers)
         movers[column] = row
-        if @taken[column] < @seats[column] { return Chain { free_column: column, movers } }
+        if @taken[column] < @seats[column] {
+          return Chain { free_column: column, movers, found: proof_only(found) }
+        }
+
         reached.push_back(column)
       }
     }
