@@ -2,7 +2,7 @@
 // a column where its cell isn't zero.
 import big { Nat }
 
-part proofs/chains
+part proofs/chains, proofs/hall
 
 pub type Seating {
   pub readonly seats: List<Size>,     // for each column
@@ -32,6 +32,28 @@ pub spec fn Seating.suits(self, table: [List<Nat>]) -> Bool {
 
 pub spec fn allows(table: [List<Nat>], row: Int, column: Int) -> Bool {
   0 <= row < table.size and 0 <= column < table[row].size and table[row][column].value() > 0
+}
+
+// Hall's condition: any set of columns has seats for all the rows that can sit nowhere else.
+pub spec fn has_room(table: [List<Nat>], seats: [Size]) -> Bool {
+  every chosen: List<Bool> { confined_count(table, chosen) <= seats_among(seats, chosen) }
+}
+
+pub spec fn is_chosen(chosen: [Bool], column: Int) -> Bool {
+  0 <= column < chosen.size and chosen[column]
+}
+
+pub spec fn is_confined(cells: [Nat], chosen: [Bool]) -> Bool {
+  every column, cell in cells { cell.value() == 0 or is_chosen(chosen, column) }
+}
+
+pub spec fn confined_count(table: [List<Nat>], chosen: [Bool]) -> Int {
+  table.count(cells => is_confined(cells, chosen))
+}
+
+pub spec fn seats_among(seats: [Size], chosen: [Bool]) -> Int {
+  range_list(0, seats.size)
+    .sum(column => if is_chosen(chosen, column) { seats.get(column) else 0 } else { 0 })
 }
 
 pub fn Seating.new(row_count: Size, seats: [Size]) -> Seating {
@@ -100,7 +122,8 @@ fn Seating.move(edit self, row: Size, column: Size) {
 
 // A breadth-first search for an augmenting path.
 fn Seating.find_chain(self, newcomer: Size, table: [List<Nat>]) -> Chain? {
-  proved require @suits(table), newcomer < table.size
+  proved require @suits(table), newcomer < table.size, @columns[newcomer] is none
+  claim if has_room(table, @seats) { result is not none }
   claim if result is some(chain) {
     @may_move(chain.movers, newcomer, table)
       and chain.free_column < @seats.size
@@ -113,21 +136,22 @@ fn Seating.find_chain(self, newcomer: Size, table: [List<Nat>]) -> Chain? {
   spec var found = List<Int>.filled(@seats.size, 0)
   reached.push_back(none)  // The search starts from the newcomer, who isn't in any column.
   while reached.pop_front() is some(origin) {
-    invariant @may_move(movers, newcomer, table) and is_tree(movers, found, @columns)
-    invariant every place in reached.items() { is_reached(movers, place) }
+    invariant @is_sound(table, newcomer, movers, found, reached.items())
+    invariant @skips_nobody(table, newcomer, movers, reached.items(), none, table.size)
     decreases work_left(movers, reached.size)
 
     spec work = work_left(movers, reached.size)
     for row, place in @columns {
-      invariant @may_move(movers, newcomer, table) and is_tree(movers, found, @columns)
-      invariant every queued in reached.items() { is_reached(movers, queued) }
+      invariant @is_sound(table, newcomer, movers, found, reached.items())
+      invariant @skips_nobody(table, newcomer, movers, reached.items(), origin, row)
       invariant is_reached(movers, origin) and work_left(movers, reached.size) == work
 
       if place != origin or (place is none and row != newcomer) { continue }
       for column, cell in table[row] {
-        invariant @may_move(movers, newcomer, table) and is_tree(movers, found, @columns)
-        invariant every queued in reached.items() { is_reached(movers, queued) }
+        invariant @is_sound(table, newcomer, movers, found, reached.items())
+        invariant @skips_nobody(table, newcomer, movers, reached.items(), origin, row)
         invariant is_reached(movers, origin) and work_left(movers, reached.size) == work
+        invariant is_explored(table[row], movers, column)
 
         if cell.is_zero() or movers[column] is not none { continue }
         spec found[column] = reached_count(movers)
@@ -141,6 +165,7 @@ fn Seating.find_chain(self, newcomer: Size, table: [List<Nat>]) -> Chain? {
     }
   }
 
+  proof @dead_end_is_overfull(table, newcomer, movers)
   none
 }
 

@@ -31,3 +31,18 @@ spec fn is_tree(movers: [Size?], found: [Int], places: [Size?]) -> Bool {
     and (every number in found { 0 <= number <= movers.size })
     and every column, mover in movers { mover is none or found[column] < reached_count(movers) }
 }
+
+// What's true of a search that hasn't come to a free seat yet.
+spec fn Seating.is_sound(
+  self,
+  table: [List<Nat>],
+  newcomer: Size,
+  movers: [Size?],
+  found: [Int],
+  queue: [Size?],
+) -> Bool {
+  @may_move(movers, newcomer, table)
+    and is_tree(movers, found, @columns)
+    and @reaches_no_seat(movers)
+    and every place in queue { is_reached(movers, place) }
+}
