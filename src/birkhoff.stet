@@ -2,8 +2,10 @@
 // shares into layers, each of which puts every row in one column.
 import big { Nat }
 import ./naturals { minus }
-import ./padding { Padded, cell_value, column_sum, row_sum, shares_out }
-import ./seating { Seating, allows, headcount, is_at }
+import ./padding { Padded, cell_value, column_sum, fills_seats, row_sum, shares_out }
+import ./seating { Seating, allows, headcount, is_at, is_chosen }
+
+part proofs/birkhoff
 
 pub data Layer { weight: Nat, columns: List<Size?> }
 
@@ -33,6 +35,8 @@ pub spec fn Layer.fits(self, table: [List<Nat>], width: Int, total: Int) -> Bool
 // more layers than cells.
 pub fn decompose(table: [List<Nat>], width: Size, total: Nat) -> List<Layer> {
   proved require total.value() > 0, shares_out(table, width, total.value())
+  claim never panics except ["deep recursion"]
+  claim terminates
   claim total_weight(result) == total.value()
   claim every row in 0..table.size {
     every column in 0..width {
@@ -48,6 +52,7 @@ pub fn decompose(table: [List<Nat>], width: Size, total: Nat) -> List<Layer> {
   while not weight_left.is_zero() {
     invariant seated.suits(left) and seated.seats == seats and left.size >= table.size
     invariant shares_out(left, width + 1, weight_left.value())
+    invariant fills_seats(left, seats, weight_left.value())
     invariant every row in 0..table.size { cell_value(left[row], width) == 0 }
 
     // The layers and what's left always add up to the table.
@@ -59,7 +64,11 @@ pub fn decompose(table: [List<Nat>], width: Size, total: Nat) -> List<Layer> {
       }
     }
 
+    decreases weight_left.value()
+
+    proof even_table_has_room(left, seats, weight_left.value())
     seated.complete(left)
+    proof every_seat_is_taken(left, seated, weight_left.value())
     layer = Layer {
       weight: smallest_cell(left, seated, weight_left),
       columns: seated.columns[..table.size],
@@ -71,7 +80,17 @@ pub fn decompose(table: [List<Nat>], width: Size, total: Nat) -> List<Layer> {
     }
 
     prove layer.fits(table, width, total.value())
+    spec unpeeled = left
+    spec places = seated.columns
     peel(edit left, edit seated, layer.weight)
+    proof peeling_keeps_seats_filled(
+      unpeeled,
+      left,
+      places,
+      seats,
+      weight_left.value(),
+      layer.weight.value(),
+    )
     weight_left = minus(weight_left, layer.weight)
     layers.push(layer)
   }

@@ -44,6 +44,8 @@ pub spec fn tickets_for(assignments: [Assignment], student: Int, project: Int) -
 }
 
 pub fn Lottery.new(take odds: Odds) -> Lottery {
+  claim never panics except ["deep recursion"]  // Very long numbers are divided by halves.
+  claim terminates
   claim identical(result.odds, old odds)
 
   no_place = odds.roster.projects.size

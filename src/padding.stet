@@ -6,6 +6,8 @@
 import big { Nat }
 import ./naturals { minus }
 
+part proofs/padding
+
 pub data Padded { rows: List<List<Nat>>, seats: List<Size> }
 
 pub spec fn cell_value(cells: [Nat], column: Int) -> Int {
@@ -25,8 +27,16 @@ pub spec fn shares_out(table: [List<Nat>], width: Int, total: Int) -> Bool {
   every cells in table { cells.size == width and row_sum(cells) == total }
 }
 
+// Each column has exactly `total` for each of its seats.
+pub spec fn fills_seats(table: [List<Nat>], seats: [Size], total: Int) -> Bool {
+  every column, count in seats { column_sum(table, column) == count * total }
+}
+
 pub fn pad(table: [List<Nat>], width: Size, total: Nat) -> Padded {
   proved require total.value() > 0, shares_out(table, width, total.value())
+  claim never panics except ["deep recursion"]
+  claim terminates
+  claim fills_seats(result.rows, result.seats, total.value())
   claim result.seats.size == width + 1 and shares_out(result.rows, width + 1, total.value())
   claim extends(result.rows, table) and rounds_up(result.seats[..width], table, total.value())
 
@@ -34,8 +44,14 @@ pub fn pad(table: [List<Nat>], width: Size, total: Nat) -> Padded {
   for column in 0..width {
     invariant seats.size == column and shares_out(rows, width + 1, total.value())
     invariant extends(rows, table) and rounds_up(seats, table, total.value())
+    invariant fills_seats(rows, seats, total.value())
+    invariant every later in column..width { column_sum(rows, later) == column_sum(table, later) }
 
     average = add_column(table, column).div_rem(total) else panic("the total isn't zero")
+    prove average.quotient.value() <= table.size by {
+      column_is_bounded(table, width, total.value(), column)
+    }
+
     whole = Size(average.quotient.to_u64() else panic("a column holds no more than all the rows"))
     if average.remainder.is_zero() {
       seats.push(whole)
@@ -45,6 +61,8 @@ pub fn pad(table: [List<Nat>], width: Size, total: Nat) -> Padded {
     }
   }
 
+  proof spare_column_takes_the_rest(rows, seats, total.value())
+  prove seats.sum() <= rows.size
   seats.push(rows.size - seats.sum())
   Padded { rows, seats }
 }
@@ -61,6 +79,8 @@ pub spec fn rounds_up(seats: [Size], table: [List<Nat>], total: Int) -> Bool {
 }
 
 fn add_column(table: [List<Nat>], column: Size) -> Nat {
+  proved require every cells in table { column < cells.size }
+  claim never panics
   claim result.value() == column_sum(table, column)
 
   var sum = Nat.zero()
@@ -71,6 +91,9 @@ fn add_column(table: [List<Nat>], column: Size) -> Nat {
 fn filler(column: Size, width: Size, used: Nat, total: Nat) -> List<Nat> {
   proved require column < width, used.value() <= total.value()
   claim result.size == width + 1 and row_sum(result) == total.value()
+  claim every other in 0..width {
+    cell_value(result, other) == if other == column { total.value() - used.value() } else { 0 }
+  }
 
   var cells = List.filled(width, Nat.zero())
   cells[column] = minus(total, used)

@@ -71,10 +71,11 @@ pub fn Seating.vacate(edit self, row: Size) {
   @columns[row] = none
 }
 
-// Seats every row that's standing, and moves others to make room. The caller has to know that
-// there's a way to, or this panics.
+// Seats every row that's standing, and moves others to make room.
 pub fn Seating.complete(edit self, table: [List<Nat>]) {
-  proved require @suits(table)
+  proved require @suits(table), has_room(table, @seats)
+  claim never panics
+  claim terminates
   claim @seats == old @seats and @suits(table)
   claim every place in @columns { place is not none }
 
@@ -89,6 +90,8 @@ data Chain { free_column: Size, movers: List<Size?>, found: ProofOnly<List<Int>>
 
 fn Seating.seat(edit self, newcomer: Size, table: [List<Nat>]) {
   proved require @suits(table), newcomer < table.size, @columns[newcomer] is none
+  proved require has_room(table, @seats)
+  claim never panics
   claim terminates
   claim @seats == old @seats and @suits(table) and @columns[newcomer] is not none
   claim every row, place in old @columns { place is none or @columns[row] is not none }

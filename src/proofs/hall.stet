@@ -90,3 +90,24 @@ proof fn sitters_are_confined(table: [List<Nat>], places: [Size?], chosen: [Bool
     sitters_are_confined(table[..table.size - 1], places[..table.size - 1], chosen, newcomer)
   }
 }
+
+// With as many seats as rows, seating every row takes every seat.
+pub proof fn Seating.leaves_no_seat_free(self) {
+  require @seats.sum() == @columns.size, every place in @columns { place is not none }
+  claim every column, count in @seats { headcount(@columns, column) == count }
+
+  all = @seats.map(_ => true)
+  headcounts_add_up(@columns, all)
+  prove seated_among(@columns, all) == @columns.size
+  prove @taken.sum()
+    == range_list(0, all.size).sum(column => headcount_if_chosen(@columns, all, column))
+  no_slack(@taken, @seats)
+}
+
+proof fn no_slack(taken: [Size], seats: [Size]) {
+  require taken.size == seats.size, every column, count in seats { taken[column] <= count }
+  claim taken.sum() <= seats.sum()
+  claim if taken.sum() == seats.sum() { taken == seats }
+
+  if seats.size > 0 { no_slack(taken[..taken.size - 1], seats[..seats.size - 1]) }
+}
