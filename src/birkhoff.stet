@@ -20,14 +20,19 @@ pub spec fn puts(places: [Size?], row: Int, column: Int) -> Bool {
   0 <= row < places.size and is_at(places[row], column)
 }
 
-// No row sits on a zero, and no column gets more rows than its average, rounded up.
+// No row sits on a zero, and each column gets its average number of rows, rounded up or down.
 pub spec fn Layer.fits(self, table: [List<Nat>], width: Int, total: Int) -> Bool {
   @weight.value() > 0
     and @columns.size == table.size
     and (every row, place in @columns { place is some(column) and allows(table, row, column) })
     and every column in 0..width {
-      headcount(@columns, column) * total < column_sum(table, column) + total
+      is_rounded(headcount(@columns, column), column_sum(table, column), total)
     }
+}
+
+// The count is `part / whole`, rounded up or down.
+pub spec fn is_rounded(count: Int, part: Int, whole: Int) -> Bool {
+  part - whole < count * whole < part + whole
 }
 
 // Once it's padded, every row of the table has the same weight left, and so has every seat. Hall's
@@ -47,12 +52,13 @@ pub fn decompose(table: [List<Nat>], width: Size, total: Nat) -> List<Layer> {
   claim every layer in result { layer.fits(table, width, total.value()) }
 
   Padded { rows, seats } = padding.pad(table, width, total)
+  spec padded = rows
   var seated = Seating(rows.size, seats)
   var left = rows, weight_left = total, layers = List<Layer>()
   while not weight_left.is_zero() {
     invariant seated.suits(left) and seated.seats == seats and left.size >= table.size
     invariant shares_out(left, width + 1, weight_left.value())
-    invariant fills_seats(left, seats, weight_left.value())
+    invariant fills_seats(left, seats, weight_left.value()) and is_within(left, padded)
     invariant every row in 0..table.size { cell_value(left[row], width) == 0 }
 
     // The layers and what's left always add up to the table.
@@ -74,7 +80,19 @@ pub fn decompose(table: [List<Nat>], width: Size, total: Nat) -> List<Layer> {
       columns: seated.columns[..table.size],
     }
 
-    prove every column in 0..width { headcount(layer.columns, column) <= seats[column] }
+    prove every column in 0..width {
+      is_rounded(headcount(layer.columns, column), column_sum(table, column), total.value())
+    } by {
+      fillers_take_few_seats(padded, left, seated, table.size, column)
+      between_is_rounded(
+        headcount(layer.columns, column),
+        seats[column] - padding.takers(padded[table.size..], column),
+        seats[column],
+        column_sum(table, column),
+        total.value(),
+      )
+    }
+
     prove every row in 0..table.size {
       every column in 0..width { weight_at(layers, row, column) >= 0 }
     }

@@ -1,6 +1,6 @@
 // A weighted list of assignments that delivers exactly the published odds.
 import big { Nat }
-import ./birkhoff { Layer, puts }
+import ./birkhoff { Layer, is_rounded, puts }
 import ./fraction { Fraction }
 import ./odds { Odds }
 import ./padding { cell_value, column_sum, row_sum, shares_out }
@@ -14,6 +14,7 @@ pub data Assignment { tickets: Nat, places: List<Size?> }
 
 pub type Lottery { pub readonly odds: Odds, pub readonly assignments: List<Assignment> }
   claim every assignment in @assignments { assignment.is_allowed(@odds.roster) }
+  claim every assignment in @assignments { assignment.has_usual_sizes(@odds) }
   claim ticket_count(@assignments) == @odds.total()
   claim every student in 0..@odds.roster.students.size {
     every project in 0..@odds.roster.projects.size {
@@ -29,6 +30,18 @@ pub spec fn Assignment.is_allowed(self, roster: Roster) -> Bool {
       if place is some(project) { roster.students[student].ranking.has(project) }
     })
     and every at, project in roster.projects { headcount(@places, at) <= project.capacity }
+}
+
+// Each team, and the students with no place, number what the odds average, rounded up or down.
+pub spec fn Assignment.has_usual_sizes(self, odds: Odds) -> Bool {
+  is_rounded(@team_size(none), odds.unplaced_in_all(), odds.total())
+    and every project in 0..odds.roster.projects.size {
+      is_rounded(headcount(@places, project), odds.owed_in_all(project), odds.total())
+    }
+}
+
+pub spec fn Assignment.team_size(self, place: Size?) -> Int {
+  @places.count(given => given == place)
 }
 
 pub spec fn ticket_count(assignments: [Assignment]) -> Int {
@@ -68,6 +81,38 @@ pub fn Lottery.chance(self, assignment: Size) -> Fraction {
   Fraction(@assignments[assignment].tickets, @odds.total_tickets())
 }
 
+// This covers each project, and no place.
+pub proof fn luck_changes_a_size_by_at_most_one(
+  lottery: Lottery,
+  one: Size,
+  other: Size,
+  place: Size?,
+) {
+  require one < lottery.assignments.size, other < lottery.assignments.size
+  require (place else 0) < lottery.odds.roster.projects.size or place is none
+  claim lottery.assignments[one].team_size(place) <= lottery.assignments[other].team_size(place) + 1
+
+  first = lottery.assignments[one]
+  second = lottery.assignments[other]
+  if place is some(project) {
+    prove first.team_size(place) == headcount(first.places, project)
+    prove second.team_size(place) == headcount(second.places, project)
+    roundings_are_close(
+      first.team_size(place),
+      second.team_size(place),
+      lottery.odds.owed_in_all(project),
+      lottery.odds.total(),
+    )
+  } else {
+    roundings_are_close(
+      first.team_size(place),
+      second.team_size(place),
+      lottery.odds.unplaced_in_all(),
+      lottery.odds.total(),
+    )
+  }
+}
+
 // Returns a row for each student, with a column for each project, and a last one for no place.
 fn ticket_table(odds: Odds) -> List<List<Nat>> {
   claim result.size == odds.roster.students.size and tabulates(result, odds)
@@ -85,6 +130,7 @@ fn ticket_table(odds: Odds) -> List<List<Nat>> {
 fn ticket_row(odds: Odds, student: Size) -> List<Nat> {
   require student < odds.roster.students.size
   claim result.size == odds.roster.projects.size + 1 and row_sum(result) == odds.total()
+  claim result[result.size - 1].value() == odds.unplaced(student)
   claim every project in 0..result.size - 1 {
     result[project].value() == odds.owed(student, project)
   }

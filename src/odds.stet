@@ -9,7 +9,7 @@ import ./roster { Roster }
 pub type Odds { pub readonly roster: Roster, timeline: Timeline }
   claim @timeline.follows_method(@roster)
 
-// What `total_tickets` and `tickets` return, for claims to use.
+// What `total_tickets`, `tickets` and `unplaced_tickets` return, for claims to use.
 pub spec fn Odds.total(self) -> Int { @timeline.ticks.value() }
 
 pub spec fn Odds.owed(self, student: Int, project: Int) -> Int {
@@ -20,6 +20,19 @@ pub spec fn Odds.owed(self, student: Int, project: Int) -> Int {
   } else {
     0
   }
+}
+
+pub spec fn Odds.unplaced(self, student: Int) -> Int {
+  @total() - range_list(0, @roster.projects.size).sum(each => @owed(student, each))
+}
+
+// The same, added up over the class.
+pub spec fn Odds.owed_in_all(self, project: Int) -> Int {
+  range_list(0, @roster.students.size).sum(student => @owed(student, project))
+}
+
+pub spec fn Odds.unplaced_in_all(self) -> Int {
+  range_list(0, @roster.students.size).sum(student => @unplaced(student))
 }
 
 pub fn Odds.new(take roster: Roster) -> Odds {
@@ -48,8 +61,7 @@ pub fn Odds.tickets(self, student: Size, project: Size) -> Nat {
 // Returns how many of the tickets leave the student without a place.
 pub fn Odds.unplaced_tickets(self, student: Size) -> Nat {
   require student < @roster.students.size
-  claim result.value()
-    == @total() - range_list(0, @roster.projects.size).sum(each => @owed(student, each))
+  claim result.value() == @unplaced(student)
 
   var placed = Nat.zero()
   for project in 0..@roster.projects.size {
@@ -105,6 +117,5 @@ pub spec fn Odds.owed_among(self, student: Int, wanted: [Size]) -> Int {
 
 pub proof fn Odds.fits_capacity(self, project: Int) {
   require 0 <= project < @roster.projects.size
-  claim range_list(0, @roster.students.size).sum(student => @owed(student, project))
-    <= @roster.projects[project].capacity * @total()
+  claim @owed_in_all(project) <= @roster.projects[project].capacity * @total()
 }

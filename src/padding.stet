@@ -39,13 +39,17 @@ pub fn pad(table: [List<Nat>], width: Size, total: Nat) -> Padded {
   claim fills_seats(result.rows, result.seats, total.value())
   claim result.seats.size == width + 1 and shares_out(result.rows, width + 1, total.value())
   claim extends(result.rows, table) and rounds_up(result.seats[..width], table, total.value())
+  claim rounds_down(result.seats[..width], result.rows[table.size..], table, total.value())
 
   var rows = table.map(cells => cells + [Nat.zero()]), seats = List<Size>()
   for column in 0..width {
     invariant seats.size == column and shares_out(rows, width + 1, total.value())
     invariant extends(rows, table) and rounds_up(seats, table, total.value())
     invariant fills_seats(rows, seats, total.value())
-    invariant every later in column..width { column_sum(rows, later) == column_sum(table, later) }
+    invariant rounds_down(seats, rows[table.size..], table, total.value())
+    invariant every later in column..width {
+      column_sum(rows, later) == column_sum(table, later) and takers(rows[table.size..], later) == 0
+    }
 
     average = add_column(table, column).div_rem(total) else panic("the total isn't zero")
     prove average.quotient.value() <= table.size by {
@@ -76,6 +80,23 @@ pub spec fn extends(padded: [List<Nat>], table: [List<Nat>]) -> Bool {
 // No column has a whole seat more than it needs on average.
 pub spec fn rounds_up(seats: [Size], table: [List<Nat>], total: Int) -> Bool {
   every column, count in seats { count * total < column_sum(table, column) + total }
+}
+
+// The seats that no filler can take are less than a whole seat short of a column's average.
+pub spec fn rounds_down(
+  seats: [Size],
+  fillers: [List<Nat>],
+  table: [List<Nat>],
+  total: Int,
+) -> Bool {
+  every column, count in seats {
+    (count - takers(fillers, column)) * total > column_sum(table, column) - total
+  }
+}
+
+// How many of the rows have a share of the column.
+pub spec fn takers(rows: [List<Nat>], column: Int) -> Int {
+  rows.count(cells => cell_value(cells, column) > 0)
 }
 
 fn add_column(table: [List<Nat>], column: Size) -> Nat {

@@ -105,3 +105,43 @@ proof fn column_loses(
     column_loses(before[..last], after[..last], places[..last], width, weight, column)
   }
 }
+
+// What's left of a table has no share that the table lacks.
+spec fn is_within(left: [List<Nat>], table: [List<Nat>]) -> Bool {
+  left.size == table.size and every row, cells in left {
+    every column, cell in cells { cell.value() <= cell_value(table[row], column) }
+  }
+}
+
+proof fn fillers_take_few_seats(
+  padded: [List<Nat>],
+  left: [List<Nat>],
+  seated: Seating,
+  real_rows: Int,
+  column: Int,
+) {
+  require is_within(left, padded), seated.suits(left), 0 <= real_rows <= padded.size
+  claim 0
+    <= headcount(seated.columns, column) - headcount(seated.columns[..real_rows], column)
+    <= padding.takers(padded[real_rows..], column)
+
+  only_takers_sit(padded[real_rows..], seated.columns[real_rows..], column)
+}
+
+proof fn only_takers_sit(rows: [List<Nat>], places: [Size?], column: Int) {
+  require rows.size == places.size
+  require every row, place in places {
+    not is_at(place, column) or cell_value(rows[row], column) > 0
+  }
+
+  claim headcount(places, column) <= padding.takers(rows, column)
+
+  if rows.size > 0 {
+    only_takers_sit(rows[..rows.size - 1], places[..rows.size - 1], column)
+  }
+}
+
+proof fn between_is_rounded(count: Int, low: Int, high: Int, part: Int, whole: Int) {
+  require whole > 0, low <= count <= high, low * whole > part - whole, high * whole < part + whole
+  claim is_rounded(count, part, whole)
+}

@@ -3,9 +3,10 @@ part of lottery
 
 spec fn tabulates(table: [List<Nat>], odds: Odds) -> Bool {
   shares_out(table, odds.roster.projects.size + 1, odds.total()) and every student, cells in table {
-    every project in 0..odds.roster.projects.size {
-      cell_value(cells, project) == odds.owed(student, project)
-    }
+    cell_value(cells, odds.roster.projects.size) == odds.unplaced(student)
+      and every project in 0..odds.roster.projects.size {
+        cell_value(cells, project) == odds.owed(student, project)
+      }
   }
 }
 
@@ -39,6 +40,7 @@ proof fn layers_deliver_odds(
   require are_read_from(assignments, layers, no_place)
 
   claim every assignment in assignments { assignment.is_allowed(odds.roster) }
+  claim every assignment in assignments { assignment.has_usual_sizes(odds) }
   claim ticket_count(assignments) == birkhoff.total_weight(layers)
   claim every student in 0..table.size {
     every project in 0..no_place {
@@ -50,6 +52,7 @@ proof fn layers_deliver_odds(
     last = layers.size - 1
     layers_deliver_odds(odds, table, layers[..last], assignments[..last])
     layer_is_allowed(odds, table, layers[last], assignments[last])
+    layer_has_usual_sizes(odds, table, layers[last], assignments[last])
   }
 }
 
@@ -65,7 +68,35 @@ proof fn layer_is_allowed(odds: Odds, table: [List<Nat>], layer: Layer, assignme
     headcount(assignment.places, at) <= project.capacity
   } by {
     odds.fits_capacity(at)
-    prove column_sum(table, at) == range_list(0, table.size).sum(student => odds.owed(student, at))
+    prove column_sum(table, at) == odds.owed_in_all(at)
     prove headcount(assignment.places, at) == headcount(layer.columns, at)
   }
+}
+
+proof fn layer_has_usual_sizes(
+  odds: Odds,
+  table: [List<Nat>],
+  layer: Layer,
+  assignment: Assignment,
+) {
+  spec no_place = odds.roster.projects.size
+
+  require table.size == odds.roster.students.size, tabulates(table, odds)
+  require layer.fits(table, no_place + 1, odds.total()), is_read_from(assignment, layer, no_place)
+
+  claim assignment.has_usual_sizes(odds)
+
+  prove column_sum(table, no_place) == odds.unplaced_in_all()
+  prove assignment.team_size(none) == headcount(layer.columns, no_place)
+  prove every project in 0..no_place {
+    is_rounded(headcount(assignment.places, project), odds.owed_in_all(project), odds.total())
+  } by {
+    prove column_sum(table, project) == odds.owed_in_all(project)
+    prove headcount(assignment.places, project) == headcount(layer.columns, project)
+  }
+}
+
+proof fn roundings_are_close(one: Int, other: Int, part: Int, whole: Int) {
+  require whole > 0, is_rounded(one, part, whole), is_rounded(other, part, whole)
+  claim one <= other + 1
 }
