@@ -3,6 +3,8 @@
 
 pub module
 
+must only panic explicitly
+
 import ./src/draw
 import ./src/fraction
 import ./src/lottery

@@ -83,6 +83,7 @@ pub fn eat(roster: Roster) -> Timeline {
 
 // Returns how many ticks a student with this ranking spends on the project.
 pub fn Timeline.time_spent(self, ranking: [Size], project: Size) -> Nat {
+  proved require ranks_only(ranking, @closes.size)
   claim result.value() == share(ranking, @closes, project)
 
   var arrival = Nat.zero(), spent = Nat.zero()

@@ -1,4 +1,6 @@
 // fair-odds: the command that drives the library.
+must only panic explicitly
+
 import cli
 import io
 import system

@@ -48,6 +48,9 @@ pub fn of_draw(lottery: Lottery, seed: Str) -> Text {
 
 // Leaves out the projects that nobody gets. Names are joined by semicolons, as some have commas.
 fn teams(roster: Roster, places: [Size?]) -> Text {
+  proved require places.size == roster.students.size
+  proved require every place in places { is_place(roster, place) }
+
   var members = Map<Size?, List<Str>>()
   for student, place in places {
     members.get_or_insert(place, []).push(roster.students[student].name)
@@ -65,6 +68,8 @@ fn teams(roster: Roster, places: [Size?]) -> Text {
 // Returns a row for each of a student's choices, and one for no place if that can happen. Only the
 // first row starts with the labels.
 fn chance_rows(odds: Odds, student: Size, labels: [Text]) -> List<List<Text>> {
+  proved require student < odds.roster.students.size
+
   var chances = List<(Size?, Fraction)>()
   for project in odds.roster.students[student].ranking {
     chances.push((project, odds.chance(student, project)))
@@ -83,5 +88,11 @@ fn chance_rows(odds: Odds, student: Size, labels: [Text]) -> List<List<Text>> {
 }
 
 fn place_name(roster: Roster, place: Size?) -> Text {
+  proved require is_place(roster, place)
+
   if place is some(project) { roster.projects[project].name } else { "(no place)" }
+}
+
+spec fn is_place(roster: Roster, place: Size?) -> Bool {
+  if place is some(project) { project < roster.projects.size } else { true }
 }
