@@ -29,6 +29,8 @@ test "a mistake is explained, with its line" {
   expect complaint("student;Ann") == `line 2: a row must start with "project," or "student,"`
   expect complaint("project,Maps") == "line 2: expected project,NAME,CAPACITY"
   expect complaint("project,Maps,1,000") == "line 2: expected project,NAME,CAPACITY"
+  expect complaint("project,Maps,two")
+    == `line 2: "two" isn't a whole number of places from 0 to 9223372036854775807`
   expect complaint("project,chat,1") == `line 2: there's already a project called "chat"`
   expect complaint("student,,Chat") == "line 2: a name can't be blank"
   expect complaint("student,Ann,Chta") == `line 2: there's no project called "Chta"`

@@ -13,6 +13,14 @@ test "a percentage is rounded to the nearest tenth" {
   expect over(1, 2000).percent() == "0.1%"
 }
 
+test "every percentage out of 400 or 2,000 is rounded to the nearest tenth, halves up" {
+  whole = each(400, 2000)
+  for part in 1..whole - 1 {
+    tenths = (2000 * part + whole) / (2 * whole)
+    expect over(u64(part), u64(whole)).percent() == "{tenths / 10}.{tenths % 10}%"
+  }
+}
+
 test "only an impossible chance is 0%, and only a certain one is 100%" {
   expect over(0, 5).percent() == "0.0%"
   expect over(1, 2001).percent() == "<0.1%"

@@ -25,5 +25,15 @@ expect_text out '50.0%  1/2'
 expect_exit 2 "$PROGRAM" odds missing
 expect_text err 'no such file or folder'
 
+printf 'project,Caf\351,1\n' > latin1.csv
+expect_exit 2 "$PROGRAM" odds latin1.csv
+expect_text err "it isn't UTF-8 text"
+
+# Not every system has a device that's always full.
+if [ -w /dev/full ]; then
+  expect_exit 3 sh -c '"$PROGRAM" lottery class.csv > /dev/full'
+  expect_text err 'the output is incomplete'
+fi
+
 expect_exit 0 "$PROGRAM" --help
 expect_text out usage
