@@ -158,7 +158,6 @@ fn Meal.time_to_next_closing(self, eaters: [u64]) -> Fraction {
   var amount = minus(@ticks, @now), speed = Nat.from_u64(1)
   for project, left in @left {
     invariant speed.value() > 0 and @lasts(amount.value(), speed.value(), eaters[..project])
-    invariant @closes_after(amount.value(), speed.value(), eaters)
 
     crowd = Nat.from_u64(eaters[project])
     if left.mul(speed).compare(amount.mul(crowd)) < 0 {

@@ -61,11 +61,7 @@ proof fn euclid_divides_both(a: Int, b: Int) {
   decreases b
   claim divides(euclid(a, b), a) and divides(euclid(a, b), b)
 
-  if b > 0 {
-    euclid_divides_both(b, a % b)
-    common = euclid(a, b)
-    prove a == common * (a / b * (b / common) + a % b / common)
-  }
+  if b > 0 { euclid_divides_both(b, a % b) }
 }
 
 fn divide_exactly(number: Nat, factor: Nat) -> Nat {

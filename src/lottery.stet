@@ -81,7 +81,7 @@ pub fn Lottery.chance(self, assignment: Size) -> Fraction {
   Fraction(@assignments[assignment].tickets, @odds.total_tickets())
 }
 
-// This covers each project, and no place.
+// In any two draws, a team's size differs by at most one, and so does the number with no place.
 pub proof fn luck_changes_a_size_by_at_most_one(
   lottery: Lottery,
   one: Size,
@@ -94,6 +94,8 @@ pub proof fn luck_changes_a_size_by_at_most_one(
 
   first = lottery.assignments[one]
   second = lottery.assignments[other]
+
+  // Both sizes are roundings of the same average.
   if place is some(project) {
     prove first.team_size(place) == headcount(first.places, project)
     prove second.team_size(place) == headcount(second.places, project)

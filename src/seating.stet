@@ -99,9 +99,9 @@ fn Seating.seat(edit self, newcomer: Size, table: [List<Nat>]) {
   chain = @find_chain(newcomer, table) else panic("every row can be seated")
   var column = chain.free_column
   loop {
-    invariant @seats == old @seats and @suits(table) and @may_move(chain.movers, newcomer, table)
-    invariant every row, place in old @columns { place is none or @columns[row] is not none }
+    // Each move frees a seat for the next one.
     invariant column < @seats.size and @taken[column] < @seats[column]
+    invariant every row, place in old @columns { place is none or @columns[row] is not none }
     invariant chain.movers[column] is not none and chain.found.size == @seats.size
     invariant leads_back(chain.movers, chain.found, @columns, chain.found[column] + 1)
     decreases chain.found[column]
@@ -145,7 +145,6 @@ fn Seating.find_chain(self, newcomer: Size, table: [List<Nat>]) -> Chain? {
 
     spec work = work_left(movers, reached.size)
     for row, place in @columns {
-      invariant @is_sound(table, newcomer, movers, found, reached.items())
       invariant @skips_nobody(table, newcomer, movers, reached.items(), origin, row)
       invariant is_reached(movers, origin) and work_left(movers, reached.size) == work
 

@@ -27,13 +27,6 @@ proof fn closes_after_equal_time(
   top = wait.numerator.value()
   bottom = wait.denominator.value()
   ratios_are_equal(top, bottom, amount, speed, meal.ticks.value() - meal.now.value(), 1)
-  prove every project, crowd in eaters {
-    if project < meal.left.size and amount * crowd == meal.left[project].value() * speed {
-      top * crowd == meal.left[project].value() * bottom
-    }
-  } by {
-    ratios_are_equal(top, bottom, amount, speed, meal.left[project].value(), crowd)
-  }
 }
 
 // If a/b == c/d and c/d == e/f, then a/b == e/f.

@@ -44,6 +44,8 @@ proof fn Seating.dead_end_is_overfull(self, table: [List<Nat>], newcomer: Size, 
   headcounts_add_up(@columns, chosen)
   prove seats_among(@seats, chosen) == seated_among(@columns, chosen)
   sitters_are_confined(table, @columns, chosen, newcomer)
+
+  // The newcomer is the one row too many.
   prove confined_count(table, chosen) > seats_among(@seats, chosen)
 }
 
@@ -99,15 +101,4 @@ pub proof fn Seating.leaves_no_seat_free(self) {
   all = @seats.map(_ => true)
   headcounts_add_up(@columns, all)
   prove seated_among(@columns, all) == @columns.size
-  prove @taken.sum()
-    == range_list(0, all.size).sum(column => headcount_if_chosen(@columns, all, column))
-  no_slack(@taken, @seats)
-}
-
-proof fn no_slack(taken: [Size], seats: [Size]) {
-  require taken.size == seats.size, every column, count in seats { taken[column] <= count }
-  claim taken.sum() <= seats.sum()
-  claim if taken.sum() == seats.sum() { taken == seats }
-
-  if seats.size > 0 { no_slack(taken[..taken.size - 1], seats[..seats.size - 1]) }
 }

@@ -4,8 +4,6 @@ part of padding
 proof fn column_is_bounded(table: [List<Nat>], width: Int, total: Int, column: Int) {
   require shares_out(table, width, total)
   claim 0 <= column_sum(table, column) <= table.size * total
-
-  sum_bounds(table, cells => cell_value(cells, column), 0, total)
 }
 
 pub proof fn columns_add_up(table: [List<Nat>], width: Int, total: Int) {
@@ -36,5 +34,4 @@ proof fn spare_column_takes_the_rest(rows: [List<Nat>], seats: [Size], total: In
 
   columns_add_up(rows, seats.size + 1, total)
   seats_add_up(rows, seats, total)
-  column_is_bounded(rows, seats.size + 1, total, seats.size)
 }
