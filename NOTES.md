@@ -11,7 +11,10 @@
 4. Anyone who ranks the projects as I do has the same chances as I have.
 5. My chances are what I'd get if we all ate our favorite remaining project at the same speed.
 6. No classmate has a better chance than I have at my first choice, or at my top two, and so on.
-7. The same class and the same seed always give the same draw, and the draw favors no ticket.
+7. The same class and the same seed always give the same draw, in later versions too, and the draw favors no ticket.
+8. If my entry is valid, it's accepted, with my choices in the order that I gave them. A project keeps the capacity that it was given.
+9. Every class gets a lottery.
+10. Luck changes my team's size, or the number of us with no place, by at most one.
 
 ## Other rules that a user would notice
 - Names that differ only in case, surrounding spaces or how an accent was typed are the same name.
@@ -19,5 +22,5 @@
 - A capacity may be 0, a ranking may be empty, and so may the whole class.
 - The file is UTF-8, with commas and no header. Its rows may come in any order, and blank rows and blank choices are skipped.
 - The order of the rows never changes the odds, but it can change which assignments deliver them.
-- A seed is used exactly as it's typed. The command refuses a blank one.
+- A seed is used exactly as it's typed. The command refuses a blank one. Where the draw prints it, spaces at its ends are hard to see, and a tab or another control character is shown as U+FFFD.
 - Percentages are rounded to a tenth, halves up. A chance that would wrongly round to 0% or 100% is shown as <0.1% or >99.9%.

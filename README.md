@@ -67,20 +67,29 @@ The lottery deals N tickets, numbered from 0, to its assignments. Let B be the n
 3. If that's below N, it's the winning ticket. Otherwise repeat step 2.
 
 ## What's proved, and what's tested
-These are proved for every roster, whenever the library returns an answer:
+These are proved for every class:
 
+- A project or a student is accepted exactly when the name is new and isn't blank, and each choice names a different project that was added. It's stored as given, with the same capacity, or the same choices in the same order, and with the spaces around its name removed. Earlier entries are left alone, and a refusal changes nothing (src/roster.stet).
+- Every roster gets its odds and its lottery, with no panic and no endless loop (src/odds.stet, src/lottery.stet).
 - Every assignment that can be drawn respects the capacities, and gives each student at most one project, which they listed (src/lottery.stet).
 - The assignments' weights add up to 1, and give each student exactly their published chance of each project (src/lottery.stet).
+- Luck changes a team's size, or the number of students with no place, by at most one. Each is its average, rounded up or down (src/lottery.stet).
 - Students with the same ranking have the same chances. No classmate is likelier than you to get one of your top choices, however many of them you count (src/odds.stet).
 - The chances follow the method: a student eats a project from when all that they prefer have closed until it closes too, no more is eaten than there is, and a project closes early only if it's used up (src/eating.stet).
-- A draw gives the places of the assignment that holds the winning ticket (src/draw.stet).
+- A draw's ticket is the one that the recipe above gives for the exact seed, and its places are those of the assignment that holds that ticket (src/draw.stet).
+- No index is out of range in the library or the command, and no number overflows, apart from a count that reaches 2^63. A caller has to pass the number of a student, project or assignment that exists, which is checked on every call.
+
+The proofs stop here:
+
+- They suppose that memory and the stack don't run out, and say nothing of how long a call takes.
+- They rely on Stet's packages for big numbers, SHA-256 and Unicode. "The same name" means whatever `unicode.name_key` says, and that it ignores case and how an accent was typed is only tested.
+- Picking a ticket isn't proved to end, since that depends on SHA-256's output. If that's as good as random, each try succeeds at least half the time, and all tickets are equally likely. The evenness is tested.
+- A chance is put in lowest terms by Stet's `gcd`, which isn't proved. That this loses nothing is checked on every call, and that the terms are the lowest is tested. Building the odds and the lottery doesn't use it.
 
 These are only tested:
 
-- That there always is an answer. The search for assignments would panic if it got stuck, and the loops aren't proved to end.
-- That a seed picks the ticket that the recipe above gives, and that all tickets are equally likely, which rests on SHA-256.
-- That luck changes a team's size, or the number of students with no place, by at most one.
-- That fractions are in lowest terms. That reducing one loses nothing is checked on every call.
-- Reading the file, matching names to projects, and all that's printed. test/audit.py checks the command's output for 1,000 students against a separate version in Python.
+- That the order of the file's rows never changes the odds.
+- That a class keeps the same lottery from one version to the next, so that a published draw can be repeated. The tickets and places are pinned for 300 small classes, and for classes of 30, 150 and 1,000 students.
+- Reading the file and the command line, which reason a refusal gives, and all that's printed. test/audit.py checks the command's output for 1,000 students against a separate version in Python.
 
 There's no limit on a class's size, but the lottery grows roughly with its square. With 100 projects, a draw took 0.1 seconds for 1,000 students, and 16 seconds and 2 GB for 10,000.
