@@ -90,6 +90,21 @@ test "draw uses and shows the seed exactly as it's typed" with scenarios {
   })
 }
 
+test "a seed that can't be read as it stands is shown in quotes, with escapes" with scenarios {
+  (seed, shown, ticket) = each(
+    ("Red 7\u{200e}", `"Red 7\u200e"`, 65),
+    ("Red 7\r", `"Red 7\r"`, 35),
+    ("Red\t7", `"Red\t7"`, 96),
+    ("Red\u{a0}7", `"Red\u00a07"`, 16),
+  )
+  students = List.filled_by(97, student => "student,s{student},Chat\n")
+  with_tool(() => {
+    write_file("crowd.csv", "project,Chat,1\n{students.join("")}")
+    printed = run_command("draw crowd.csv --seed '{seed}'").stdout
+    expect printed.lines()[..2].join("\n") == "Seed        {shown}\nTicket      {ticket}"
+  })
+}
+
 test "there's no draw without a seed" with scenarios {
   with_tool(() => {
     expect run_command("draw class.csv")
