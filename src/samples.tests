@@ -45,3 +45,34 @@ pub fn crowded_class() -> Roster {
 pub fn table_of(rows: [List<u64>]) -> List<List<Nat>> {
   rows.map(cells => cells.map(cell => Nat.from_u64(cell)))
 }
+
+// Text that's hard to print, or that resembles the marks in a report.
+pub type AwkwardText = List<Piece> where it.size <= 5
+pub type Piece = awkward(Awkward) | other(Char)
+
+pub table Awkward | spelling: Str {
+  letter         | "a"
+  space          | " "
+  two_spaces     | "  "
+  no_break_space | "\u{a0}"
+  tab            | "\t"
+  line_break     | "\n"
+  zero_width     | "\u{200b}"
+  direction_mark | "\u{200e}"
+  embedding      | "\u{202a}"
+  tag            | "\u{e0041}"
+  quote          | "\""
+  backslash      | "\\"
+}
+
+pub fn spell(pieces: AwkwardText) -> Text {
+  var text = ""
+  for piece in pieces {
+    match piece {
+      :awkward(kind) => text.add(kind.spelling)
+      :other(char) => text.push_char(char)
+    }
+  }
+
+  text
+}

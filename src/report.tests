@@ -1,0 +1,23 @@
+import json
+import ./samples { AwkwardText, roster_of, spell }
+
+// What someone would type after reading the text. They can't see invisible characters, count
+// spaces or tell one kind of space from another.
+fn as_seen(text: Str) -> Text {
+  var seen = ""
+  for char in text.chars {
+    if not unicode.is_default_ignorable(char) { seen.push_char(char) }
+  }
+
+  unicode.words(seen).join(" ")
+}
+
+fn unquoted(shown: Str) -> Text {
+  if shown.starts_with(`"`) { json.decode<Text>(shown) } else { shown }
+}
+
+test "whoever reads a draw can tell exactly what its seed was" (pieces: AwkwardText) {
+  seed = spell(pieces)
+  printed = of_draw(Lottery(Odds(roster_of([1], [[0], [0]]))), seed)
+  expect unquoted(as_seen(printed.lines()[0].trim_prefix("Seed"))) == seed
+}
