@@ -66,6 +66,8 @@ The lottery deals N tickets, numbered from 0, to its assignments. Let B be the n
 2. Join the fewest unused digests that have B bits, read them as one big-endian number, and keep its lowest B bits.
 3. If that's below N, it's the winning ticket. Otherwise repeat step 2.
 
+If a seed would be hard to copy, as when it has a tab, an invisible character or a stray space, the draw prints it in quotes as a JSON string, such as `"Red\t7 "`. The seed is the text that the string stands for.
+
 ## What's proved, and what's tested
 These are proved for every class:
 

@@ -80,18 +80,14 @@ test "draw shows each student their place beside their odds" with scenarios {
 }
 
 // The tickets were worked out in Python, from the recipe in README.md.
-test "draw uses and shows the seed exactly as it's typed" with scenarios {
-  (seed, ticket) = each(("Red 7", 38), (" Red 7", 86), ("Red 7 ", 6), ("07", 95), ("e\u{301}", 22))
-  students = List.filled_by(97, student => "student,s{student},Chat\n")
-  with_tool(() => {
-    write_file("crowd.csv", "project,Chat,1\n{students.join("")}")
-    printed = run_command("draw crowd.csv --seed '{seed}'").stdout
-    expect printed.starts_with("Seed        {seed}\nTicket      {ticket}\n")
-  })
-}
-
-test "a seed that can't be read as it stands is shown in quotes, with escapes" with scenarios {
+test "draw uses the seed exactly as it's typed, and quotes it if it's hard to read" with scenarios {
   (seed, shown, ticket) = each(
+    ("Red 7", "Red 7", 38),
+    ("07", "07", 95),
+    ("e\u{301}", "e\u{301}", 22),
+    (" Red 7", `" Red 7"`, 86),
+    ("Red 7 ", `"Red 7 "`, 6),
+    ("Red  7", `"Red \u00207"`, 9),
     ("Red 7\u{200e}", `"Red 7\u200e"`, 65),
     ("Red 7\r", `"Red 7\r"`, 35),
     ("Red\t7", `"Red\t7"`, 96),
@@ -101,7 +97,7 @@ test "a seed that can't be read as it stands is shown in quotes, with escapes" w
   with_tool(() => {
     write_file("crowd.csv", "project,Chat,1\n{students.join("")}")
     printed = run_command("draw crowd.csv --seed '{seed}'").stdout
-    expect printed.lines()[..2].join("\n") == "Seed        {shown}\nTicket      {ticket}"
+    expect printed.starts_with("Seed        {shown}\nTicket      {ticket}\n")
   })
 }
 

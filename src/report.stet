@@ -5,6 +5,7 @@ import ./draw { Draw }
 import ./fraction { Fraction }
 import ./lottery { Lottery }
 import ./odds { Odds }
+import ./quoting
 import ./roster { Roster }
 
 // Lists each student's chance of each of their choices.
@@ -39,7 +40,7 @@ pub fn of_draw(lottery: Lottery, seed: Str) -> Text {
   }
 
   summary: List<List<Text>> = [
-    ["Seed", seed],
+    ["Seed", quoting.seed(seed)],
     ["Ticket", "{drawn.ticket}"],
     ["Assignment", "{drawn.assignment + 1} of {lottery.assignments.size}"],
   ]

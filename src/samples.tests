@@ -51,18 +51,18 @@ pub type AwkwardText = List<Piece> where it.size <= 5
 pub type Piece = awkward(Awkward) | other(Char)
 
 pub table Awkward | spelling: Str {
-  letter         | "a"
-  space          | " "
-  two_spaces     | "  "
-  no_break_space | "\u{a0}"
-  tab            | "\t"
-  line_break     | "\n"
-  zero_width     | "\u{200b}"
-  direction_mark | "\u{200e}"
-  embedding      | "\u{202a}"
-  tag            | "\u{e0041}"
-  quote          | "\""
-  backslash      | "\\"
+  letter          | "a"
+  space           | " "
+  two_spaces      | "  "
+  no_break_space  | "\u{a0}"
+  tab             | "\t"
+  line_break      | "\n"
+  zero_width      | "\u{200b}"
+  direction_mark  | "\u{200e}"
+  embedding       | "\u{202a}"
+  tag             | "\u{e0041}"
+  quote           | "\""
+  backslash       | "\\"
 }
 
 pub fn spell(pieces: AwkwardText) -> Text {
