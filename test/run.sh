@@ -29,6 +29,10 @@ printf 'project,Caf\351,1\n' > latin1.csv
 expect_exit 2 "$PROGRAM" odds latin1.csv
 expect_text err "it isn't UTF-8 text"
 
+expect_exit 2 "$PROGRAM" draw class.csv --seed "$(printf 'Caf\351')"
+expect_text err "isn't UTF-8 text"
+expect_exit 0 "$PROGRAM" draw class.csv --seed 'Café'
+
 # Not every system has a device that's always full.
 if [ -w /dev/full ]; then
   expect_exit 3 sh -c '"$PROGRAM" lottery class.csv > /dev/full'
