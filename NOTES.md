@@ -22,5 +22,5 @@
 - A capacity may be 0, a ranking may be empty, and so may the whole class.
 - The file is UTF-8, with commas and no header. Its rows may come in any order, and blank rows and blank choices are skipped.
 - The order of the rows never changes the odds, but it can change which assignments deliver them.
-- A seed is used exactly as it's typed. The command refuses a blank one.
+- A seed is used exactly as it's typed. The command refuses one that's blank or isn't UTF-8.
 - Percentages are rounded to a tenth, halves up. A chance that would wrongly round to 0% or 100% is shown as <0.1% or >99.9%.

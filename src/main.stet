@@ -21,7 +21,10 @@ data DrawOptions {
 }
 
 // A blank seed is most likely an unset shell variable, and anyone could predict its draw.
-type Seed = Text where not it.is_blank(), "can't be blank"
+type Seed = Utf8Argument where not it.is_blank(), "can't be blank"
+
+// An argument has stand-ins for any bytes that aren't UTF-8, and nobody could check their draw.
+type Utf8Argument = Text where system.raw_name_bytes(it) == it.bytes, "isn't UTF-8 text"
 
 Command is cli.Cli
 DrawOptions is cli.Cli { seed as "--seed TEXT" }
