@@ -19,6 +19,11 @@ test "a spreadsheet's export is read, with its padding, quotes and byte-order ma
     == [Student { name: "Lee, Ann", ranking: [1, 0] }, Student { name: "Bo", ranking: [] }]
 }
 
+test "two exports can be joined, though each has a byte-order mark" {
+  class = parse("\u{feff}project,Chat,1\r\n\u{feff}student,Ann,Chat\r\n")
+  expect class.students == [Student { name: "Ann", ranking: [0] }]
+}
+
 fn complaint(second_line: Str) -> Text {
   _ = parse("project,Chat,1\n{second_line}\n") catch mistake { return mistake.text() }
   "accepted"

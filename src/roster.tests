@@ -25,6 +25,17 @@ test "a blank name is refused" {
   expect roster.add_student("", []) fails :blank_name
 }
 
+test "a name that was pasted with an invisible character can't enter twice" {
+  var roster = two_projects()
+  roster.add_student("Ann", ["Chat"])
+  expect roster.add_student("Ann\u{200e}", ["Chat"]) fails :duplicate_student(_)
+}
+
+test "a name that can't be seen is blank" {
+  var roster = two_projects()
+  expect roster.add_student("\u{200b}", ["Chat"]) fails :blank_name
+}
+
 test "a student whose ranking was refused can try again" {
   var roster = two_projects()
   expect roster.add_student("Ann", ["Chat", "Chta"]) fails :unknown_project("Chta")
