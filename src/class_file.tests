@@ -55,6 +55,41 @@ test "a damaged file is read or refused, and never panics" (position: u8, byte: 
   _ = parse(input.utf8_lossy()) catch mistake { expect 1 <= mistake.line <= 4 }
 }
 
+fn outcome(file: Str) -> Text {
+  class = parse(file) catch mistake { return "refused at line {mistake.line}" }
+  "{class.projects.map(each => each.capacity)} {class.students.map(each => each.ranking)}"
+}
+
+fn invisible_char(range: u8, offset: u16) -> Char {
+  bounds = unicode.property_ranges("Default_Ignorable_Code_Point") else panic("it's a property")
+  first = 2 * (Int(range) % (bounds.size / 2))
+  code = bounds[first] + Int(offset) % (bounds[first + 1] - bounds[first] + 1)
+  Char.of(u32(code)) else panic("a property has only characters")
+}
+
+test "a file means what it looks like, wherever it has an invisible character" (
+  range: u8,
+  offset: u16,
+) {
+  invisible = invisible_char(range, offset)
+  last_rows: List<Text> = [
+    "",
+    " , ,",
+    "student, Bo ,, Maps ,Chat",
+    "student, Ann ",
+    "student, ,Chat",
+    "student,Bo,Chat,Chat",
+    "project, Chat ,1",
+    "project,,1",
+  ]
+  for last_row in last_rows {
+    file = "project,Chat,1\nproject,Maps, 12 ,\nstudent,Ann,Chat\n{last_row}"
+    for at in 0..=file.size {
+      expect outcome("{file[..at]}{invisible}{file[at..]}") == outcome(file)
+    }
+  }
+}
+
 fn rows_of(class: Roster) -> List<Text> {
   var rows = class.projects.map(project => "project,{project.name},{project.capacity}")
   for student in class.students {

@@ -36,6 +36,13 @@ test "a name that can't be seen is blank" {
   expect roster.add_student("\u{200b}", ["Chat"]) fails :blank_name
 }
 
+test "any other character makes a different name" (char: Char) {
+  if unicode.is_default_ignorable(char) { return }
+  var roster = two_projects()
+  roster.add_student("Ann", [])
+  expect roster.add_student("An{char}n", []) succeeds
+}
+
 test "a student whose ranking was refused can try again" {
   var roster = two_projects()
   expect roster.add_student("Ann", ["Chat", "Chta"]) fails :unknown_project("Chta")
