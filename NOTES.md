@@ -17,7 +17,7 @@
 10. Luck changes my team's size, or the number of us with no place, by at most one.
 
 ## Other rules that a user would notice
-- Names that differ only in case, surrounding spaces or how an accent was typed are the same name.
+- Names that differ only in case, surrounding spaces, invisible characters or how an accent was typed are the same name. A name or a cell with nothing to see is blank.
 - A blank or repeated name, an unknown project or a project that's ranked twice is refused. The command stops at one such mistake, and gives its line.
 - A capacity may be 0, a ranking may be empty, and so may the whole class.
 - The file is UTF-8, with commas and no header. Its rows may come in any order, and blank rows and blank choices are skipped.

@@ -5,6 +5,7 @@
 import csv
 import unicode
 import ./roster { Capacity, Refusal, Roster }
+import ./spelling { visible_part }
 
 pub data Mistake { line: Size, problem: Problem }
 
@@ -36,12 +37,12 @@ pub fn parse(text: Str) -> Roster fails Mistake {
   while next_row(edit reader) {
     line = reader.line
     cells = reader.row.map(cell => "{unicode.trim(cell)}")
-    if cells.all(cell => cell.is_empty()) { continue }
+    if cells.all(is_blank) { continue }
     [kind, name, ..] = cells else fail Mistake { line, problem: :unknown_row }
 
     // A spreadsheet pads its short rows, and a form leaves a gap for a choice that was skipped.
-    details = cells[2..].filter(cell => not cell.is_empty())
-    match kind.lower_ascii() {
+    details = cells[2..].filter(cell => not is_blank(cell))
+    match visible_part(kind).lower_ascii() {
       "project" => add_project(edit class, name, details) catch problem {
         fail Mistake { line, problem }
       }
@@ -59,6 +60,8 @@ pub fn parse(text: Str) -> Roster fails Mistake {
   class
 }
 
+fn is_blank(cell: Str) -> Bool { visible_part(cell).is_empty() }
+
 fn next_row(edit reader: csv.Reader) -> Bool {
   reader.next() catch e { fail Mistake { line: e.line, problem: :bad_csv(e.kind) } }
 }
@@ -69,4 +72,4 @@ fn add_project(edit class: Roster, name: Str, details: [Text]) {
   class.add_project(name, capacity) catch refusal { fail Problem.refused(refusal) }
 }
 
-fn parse_capacity(cell: Str) -> Capacity? { Capacity.of(try cell.to_int()) }
+fn parse_capacity(cell: Str) -> Capacity? { Capacity.of(try visible_part(cell).to_int()) }

@@ -1,6 +1,7 @@
 // A class: its projects with their capacities, and its students with their rankings. Other modules
 // refer to a project or a student by its position here.
 import unicode
+import ./spelling
 
 pub type Capacity = Int where it >= 0
 pub data Project { name: Text, capacity: Capacity }
@@ -17,23 +18,21 @@ pub type Roster {
   claim every student in @students { ranks_only(student.ranking, @projects.size) }
   // The two indexes hold the names that are in the lists, and no others.
   claim every key, at in @project_by_key {
-    at < @projects.size and unicode.name_key(@projects[at].name) == key
+    at < @projects.size and spelling.key(@projects[at].name) == key
   }
-  claim every at, project in @projects { @project_by_key.get(unicode.name_key(project.name)) == at }
+  claim every at, project in @projects { @project_by_key.get(spelling.key(project.name)) == at }
   claim every key in @student_keys {
-    any student in @students { unicode.name_key(student.name) == key }
+    any student in @students { spelling.key(student.name) == key }
   }
-  claim every student in @students { @student_keys.has(unicode.name_key(student.name)) }
+  claim every student in @students { @student_keys.has(spelling.key(student.name)) }
 
 pub spec fn ranks_only(ranking: [Size], project_count: Int) -> Bool {
   every project in ranking { project < project_count }
 }
 
-pub spec fn is_blank(name: Str) -> Bool { unicode.name_key(name).is_empty() }
+pub spec fn is_blank(name: Str) -> Bool { spelling.key(name).is_empty() }
 
-pub spec fn is_same_name(one: Str, other: Str) -> Bool {
-  unicode.name_key(one) == unicode.name_key(other)
-}
+pub spec fn is_same_name(one: Str, other: Str) -> Bool { spelling.key(one) == spelling.key(other) }
 
 pub spec fn Roster.has_project(self, name: Str) -> Bool {
   any project in @projects { is_same_name(project.name, name) }
@@ -133,9 +132,8 @@ pub fn Roster.add_student(edit self, name: Str, choices: [Text]) fails Refusal {
   @students.push(Student { name: unicode.trim(name), ranking })
 }
 
-// People type these names, so case and surrounding spaces don't tell two of them apart.
 fn key_for(name: Str) -> Text {
-  key = unicode.name_key(name)
+  key = spelling.key(name)
   if key.is_empty() { fail Refusal.blank_name }
   key
 }
