@@ -21,3 +21,24 @@ test "whoever reads a draw can tell exactly what its seed was" (pieces: AwkwardT
   printed = of_draw(Lottery(Odds(roster_of([1], [[0], [0]]))), seed)
   expect unquoted(as_seen(printed.lines()[0].trim_prefix("Seed"))) == seed
 }
+
+fn lottery_for(project: Str, students: [Text]) -> Lottery {
+  var roster = Roster.new()
+  roster.add_project(project, 1)
+  for student in students { roster.add_student(student, [project]) }
+  Lottery(Odds(roster))
+}
+
+test "a name can't pass for two students, or for having no place" {
+  expected = """
+    Assignment 1: chance 1/2, tickets 0 to 0
+      "(no place)"  "Lee; Ann"
+      (no place)    Bo
+
+    Assignment 2: chance 1/2, tickets 1 to 1
+      "(no place)"  Bo
+      (no place)    "Lee; Ann"
+
+    """
+  expect of_lottery(lottery_for("(no place)", ["Lee; Ann", "Bo"])) == expected
+}
