@@ -42,3 +42,27 @@ test "a name can't pass for two students, or for having no place" {
     """
   expect of_lottery(lottery_for("(no place)", ["Lee; Ann", "Bo"])) == expected
 }
+
+// Returns the names that a reader finds in a report's first row, between the given cells.
+fn names_between(report: Str, before: Str, after: Str) -> List<Text> {
+  shown = as_seen(report.lines()[1]).trim_prefix(before).trim_suffix(after)
+  if shown == "(no place)" { return [] }
+  if shown.starts_with(`"`) { return [as_seen(unquoted(shown))] }
+  shown.split(';').map(as_seen)
+}
+
+test "whoever reads a report finds each name as it was given" (pieces: AwkwardText) {
+  name = spell(pieces)
+  expected = [as_seen(name)]
+  if expected[0].is_empty() { return }
+
+  student = lottery_for("Chat", [name])
+  expect names_between(of_odds(student.odds), "", " Chat 100.0% 1") == expected
+  expect names_between(of_lottery(student), "Chat ", "") == expected
+  (_, table) = of_draw(student, "1").cut_text("\n\n")
+  expect names_between(table else "", "", " Chat Chat 100.0% 1") == expected
+
+  project = lottery_for(name, ["Ann"])
+  expect names_between(of_odds(project.odds), "Ann ", " 100.0% 1") == expected
+  expect names_between(of_lottery(project), "", " Ann") == expected
+}
