@@ -23,4 +23,5 @@
 - The file is UTF-8, with commas and no header. Its rows may come in any order, and blank rows and blank choices are skipped.
 - The order of the rows never changes the odds, but it can change which assignments deliver them.
 - A seed is used exactly as it's typed. The command refuses one that's blank or isn't UTF-8.
+- A name is printed in quotes, as a JSON string, if it has a semicolon or a control character, or starts with a quote or a parenthesis.
 - Percentages are rounded to a tenth, halves up. A chance that would wrongly round to 0% or 100% is shown as <0.1% or >99.9%.

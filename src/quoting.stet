@@ -1,12 +1,25 @@
 // Writes text that people typed so that a reader can tell exactly what it was.
 import json
 import unicode
+import ./spelling { visible_part }
 
 // Returns the seed as it is if retyping what's seen would give it back, and otherwise in quotes.
 pub fn seed(text: Str) -> Text {
   in_quotes = quote(text)
   has_plain_spacing = unicode.words(text).join(" ") == text
   if has_plain_spacing and in_quotes == "\"{text}\"" { text } else { in_quotes }
+}
+
+// Quotes a name that a table would garble, or that could pass for several names, for a quoted one
+// or for "(no place)". Many scripts need joiners or wide spaces, so those aren't a reason to.
+pub fn name(text: Str) -> Text {
+  is_misleading = text.has(';') or visible_part(text).get(0) is some('"' | '(')
+  if is_misleading or text.chars.any(is_garbled) { quote(text) } else { text }
+}
+
+// `unicode.format_table` leaves out these three direction marks, and shows the rest as U+FFFD.
+fn is_garbled(char: Char) -> Bool {
+  char.is_unsafe_to_print() and char is not '\u{61c}' | '\u{200e}' | '\u{200f}'
 }
 
 // Returns a JSON string that has an escape for whatever can't be seen, such as a second space.

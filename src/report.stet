@@ -11,19 +11,23 @@ import ./roster { Roster }
 // Lists each student's chance of each of their choices.
 pub fn of_odds(odds: Odds) -> Text {
   var rows: List<List<Text>> = [["Student", "Choice", "Chance", "Exactly"]]
-  for at, student in odds.roster.students { rows.append(chance_rows(odds, at, [student.name])) }
+  for at, student in odds.roster.students {
+    rows.append(chance_rows(odds, at, [quoting.name(student.name)]))
+  }
+
   unicode.format_table(rows, [:left, :left, :right])
 }
 
 // Lists every assignment that can be drawn, with its chance, its tickets and its teams.
 pub fn of_lottery(lottery: Lottery) -> Text {
+  names = lottery.odds.roster.students.map(student => quoting.name(student.name))
   var text = "", first_ticket = big.Integer.from_int(0)
   for at, assignment in lottery.assignments {
     next_ticket = first_ticket.add(assignment.tickets.to_integer())
     if at > 0 { text.add("\n") }
     text.add("Assignment {at + 1}: chance {lottery.chance(at)}, ")
     text.add("tickets {first_ticket} to {next_ticket.sub_int(1)}\n")
-    text.add(teams(lottery.odds.roster, assignment.places))
+    text.add(teams(lottery.odds.roster, names, assignment.places))
     first_ticket = next_ticket
   }
 
@@ -36,7 +40,8 @@ pub fn of_draw(lottery: Lottery, seed: Str) -> Text {
   roster = lottery.odds.roster
   var rows: List<List<Text>> = [["Student", "Place", "Choice", "Chance", "Exactly"]]
   for at, student in roster.students {
-    rows.append(chance_rows(lottery.odds, at, [student.name, place_name(roster, drawn.places[at])]))
+    labels = [quoting.name(student.name), place_name(roster, drawn.places[at])]
+    rows.append(chance_rows(lottery.odds, at, labels))
   }
 
   summary: List<List<Text>> = [
@@ -48,13 +53,15 @@ pub fn of_draw(lottery: Lottery, seed: Str) -> Text {
 }
 
 // Leaves out the projects that nobody gets. Names are joined by semicolons, as some have commas.
-fn teams(roster: Roster, places: [Size?]) -> Text {
-  proved require places.size == roster.students.size
+fn teams(roster: Roster, names: [Text], places: [Size?]) -> Text {
+  proved require places.size == names.size
   proved require every place in places { is_place(roster, place) }
 
   var members = Map<Size?, List<Str>>()
   for student, place in places {
-    members.get_or_insert(place, []).push(roster.students[student].name)
+    invariant every key in members.keys() { is_place(roster, key) }
+
+    members.get_or_insert(place, []).push(names[student])
   }
 
   in_order = members.keys().sorted_by(place => place else roster.projects.size)
@@ -91,7 +98,7 @@ fn chance_rows(odds: Odds, student: Size, labels: [Text]) -> List<List<Text>> {
 fn place_name(roster: Roster, place: Size?) -> Text {
   proved require is_place(roster, place)
 
-  if place is some(project) { roster.projects[project].name } else { "(no place)" }
+  if place is some(project) { quoting.name(roster.projects[project].name) } else { "(no place)" }
 }
 
 spec fn is_place(roster: Roster, place: Size?) -> Bool {

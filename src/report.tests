@@ -66,3 +66,8 @@ test "whoever reads a report finds each name as it was given" (pieces: AwkwardTe
   expect names_between(of_odds(project.odds), "Ann ", " 100.0% 1") == expected
   expect names_between(of_lottery(project), "", " Ann") == expected
 }
+
+test "an ordinary name isn't quoted" {
+  name = each("Lee, Ann", `Bob "Bo" O'Neil (TA)`, "山田\u{3000}太郎", "علی\u{200c}رضا")
+  expect of_lottery(lottery_for("Chat", [name])).lines()[1] == "  Chat  {name}"
+}

@@ -61,8 +61,8 @@ pub table Awkward | spelling: Str {
   direction_mark  | "\u{200e}"
   embedding       | "\u{202a}"
   tag             | "\u{e0041}"
-  separator | "; "
-  no_place | "(no place)"
+  separator       | "; "
+  no_place        | "(no place)"
   quote           | "\""
   backslash       | "\\"
 }
