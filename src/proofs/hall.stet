@@ -42,6 +42,8 @@ proof fn Seating.dead_end_is_overfull(self, table: [List<Nat>], newcomer: Size, 
 
   chosen = movers.map(mover => mover is not none)
   headcounts_add_up(@columns, chosen)
+
+  // Every column that the search reached is full.
   prove seats_among(@seats, chosen) == seated_among(@columns, chosen)
   sitters_are_confined(table, @columns, chosen, newcomer)
 
