@@ -3,6 +3,8 @@
 ## Open questions
 - The spec asks for "complete assignments", but gives each student "at most one" project. Here an assignment is complete when it settles every student, with a project or with no place. Nobody is put in a project that they didn't list, even if it has room. Should they be offered one afterward?
 - May a student rank two projects equally? Here they can't, since the method needs one favorite at a time.
+- Should names that only look alike be refused as repeats? Here "Ann Lee" with one space, with two and with a no-break space are three students, as are names with look-alike letters from another alphabet. So someone who is entered in two of those ways gets two chances, unless the instructor notices.
+- Should the command refuse a short seed? Here it takes any that isn't blank. But over all the rolls of four dice, each of 30 students who want one place has a chance of between 2.6% and 4.0%, and not 3.3%, and whoever orders the file could work out whose is best. README.md advises twenty dice.
 
 ## Rules that always hold
 1. No draw puts more students in a project than it has places.
@@ -15,6 +17,7 @@
 8. If my entry is valid, it's accepted, with my choices in the order that I gave them. A project keeps the capacity that it was given.
 9. Every class gets a lottery.
 10. Luck changes my team's size, or the number of us with no place, by at most one.
+11. I can tell from a draw exactly what its seed was.
 
 ## Other rules that a user would notice
 - Names that differ only in case, surrounding spaces, invisible characters or how an accent was typed are the same name. A name or a cell with nothing to see is blank.
@@ -22,6 +25,6 @@
 - A capacity may be 0, a ranking may be empty, and so may the whole class.
 - The file is UTF-8, with commas and no header. Its rows may come in any order, and blank rows and blank choices are skipped.
 - The order of the rows never changes the odds, but it can change which assignments deliver them.
-- A seed is used exactly as it's typed. The command refuses one that's blank or isn't UTF-8.
+- A seed is used exactly as it's typed. The command refuses one that's blank or isn't UTF-8. If `--seed` is given twice, the last one counts.
 - A name is printed in quotes, as a JSON string, if it has a semicolon or a control character, or starts with a quote or a parenthesis.
 - Percentages are rounded to a tenth, halves up. A chance that would wrongly round to 0% or 100% is shown as <0.1% or >99.9%.

@@ -32,7 +32,7 @@ The draw begins:
                        Game         33.3%  1/3
                        Weather      33.3%  1/3
 
-**Publish the file and the lottery first, and then choose the seed in public,** say by rolling dice. Whoever can try several seeds, or reorder the file once they know the seed, can choose the result.
+**Publish the file and the lottery first, and then choose the seed in public,** say by rolling dice. Whoever can try several seeds, or reorder the file once they know the seed, can choose the result. Use twenty dice or more, and not the four of this example, since the odds only hold if far more seeds were possible than anyone could try.
 
 The exit code is 1 for a mistake in the class, 2 for a wrong command line or a file that can't be read, and 3 if output was lost.
 
@@ -84,7 +84,7 @@ These are proved for every class:
 The proofs stop here:
 
 - They suppose that memory and the stack don't run out, and say nothing of how long a call takes.
-- They rely on Stet's packages for big numbers, SHA-256 and Unicode. "The same name" means whatever `unicode.name_key` says, and that it ignores case and how an accent was typed is only tested.
+- They rely on Stet's packages for big numbers, SHA-256 and Unicode. Which names count as blank or as the same is up to src/spelling.stet. That it ignores case, invisible characters and how an accent was typed is only tested.
 - Picking a ticket isn't proved to end, since that depends on SHA-256's output. If that's as good as random, each try succeeds at least half the time, and all tickets are equally likely. The evenness is tested.
 - A chance is put in lowest terms by Stet's `gcd`, which isn't proved. That this loses nothing is checked on every call, and that the terms are the lowest is tested. Building the odds and the lottery doesn't use it.
 
@@ -94,4 +94,4 @@ These are only tested:
 - That a class keeps the same lottery from one version to the next, so that a published draw can be repeated. The tickets and places are pinned for 300 small classes, and for classes of 30, 150 and 1,000 students.
 - Reading the file and the command line, which reason a refusal gives, and all that's printed. test/audit.py checks the command's output for 1,000 students against a separate version in Python.
 
-There's no limit on a class's size, but the lottery grows roughly with its square. With 100 projects, a draw took 0.1 seconds for 1,000 students, and 16 seconds and 2 GB for 10,000.
+There's no limit on a class's size, but the lottery grows roughly with its square. With 100 projects and five choices each, a draw took 0.3 seconds for 1,000 students, and 38 seconds and 2.4 GB for 10,000. When everyone ranked all 100, it took 0.9 seconds for 1,000, and 7 seconds for 3,000, and 10,000 was stopped after 100 seconds and 4.7 GB.
