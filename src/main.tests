@@ -140,3 +140,110 @@ test "a reader that goes away ends the tool with 141" with scenarios {
     expect process.wait_for_exit(1m) == 141
   })
 }
+
+fn check_command(command: Str, rows: [Text], expected: CommandResult) {
+  with_tool(() => {
+    write_file("names.csv", "{rows.join("\n")}\n")
+    expect run_command("{command} names.csv") == expected
+  })
+}
+
+fn refusal(message: Str) -> CommandResult {
+  CommandResult { exit_code: 1, stderr: "fair-odds: {message}\n" }
+}
+
+test "a student can't enter again with another gap in their name" with scenarios {
+  again = each("Ann\u{a0}Lee", "Ann  Lee", "Ann\tLee", "ANN \u{200b} lee")
+  start = "project,Chat app,1\nstudent,Ann Lee,Chat app"
+  repeat = "student,{again},Chat app"
+  reason = "there's already a student called \"{again}\""
+  check_command("odds", [start, repeat, "student,Bo,Chat app"], refusal("line 3: {reason}"))
+  check_command("odds", [start, "student,Bo,Chat app", repeat], refusal("line 4: {reason}"))
+}
+
+test "a project can't be entered or ranked again with another gap in its name" with scenarios {
+  check_command(
+    "odds",
+    ["project,Chat app,1", "project,Chat  app,1", "student,Ann,Chat app", "student,Bo,Chat  app"],
+    refusal(`line 2: there's already a project called "Chat  app"`),
+  )
+  check_command(
+    "odds",
+    ["project,Chat app,1", "student,Ann,Chat app,Chat\u{3000}app"],
+    refusal("line 2: \"Chat\u{3000}app\" is ranked twice"),
+  )
+}
+
+test "a choice finds its project across a no-break space, a tab or a line break" with scenarios {
+  rows: List<Text> = [
+    "project,Chat app,1",
+    "student,Ann,Chat\u{a0}app",
+    "student,Bo,chat \tapp",
+    "student,Cy,\"Chat\napp\"",
+  ]
+  expected = """
+    Student  Choice      Chance  Exactly
+    Ann      Chat app     33.3%  1/3
+             (no place)   66.7%  2/3
+    Bo       Chat app     33.3%  1/3
+             (no place)   66.7%  2/3
+    Cy       Chat app     33.3%  1/3
+             (no place)   66.7%  2/3
+
+    """
+  check_command("odds", rows, CommandResult { stdout: expected })
+}
+
+test "a name is printed with the gaps that its own row has" with scenarios {
+  rows: List<Text> = ["project,Chat  app,1", "student,Ann\u{a0}Lee,Chat app"]
+  expected = "Student  Choice     Chance  Exactly\nAnn\u{a0}Lee  Chat  app  100.0%  1\n"
+  check_command("odds", rows, CommandResult { stdout: expected })
+}
+
+test "the gaps in a choice don't change the draw" with scenarios {
+  rows: List<Text> = [
+    "project,Chat app,1",
+    "project,Game,2",
+    "project,Weather,2",
+    "student,Ann,Chat app,Game,Weather",
+    "student,Bo,Chat{each(" ", "\u{a0}")}app,Game,Weather",
+    "student,Cy,Chat app,Weather",
+    "student,Dee,Game,Chat{each(" ", "  ")}app",
+    "student,Eli,Game,Weather",
+  ]
+  expected = """
+    Seed        7
+    Ticket      0
+    Assignment  1 of 3
+
+    Student  Place     Choice      Chance  Exactly
+    Ann      Chat app  Chat app     33.3%  1/3
+                       Game         33.3%  1/3
+                       Weather      33.3%  1/3
+    Bo       Game      Chat app     33.3%  1/3
+                       Game         33.3%  1/3
+                       Weather      33.3%  1/3
+    Cy       Weather   Chat app     33.3%  1/3
+                       Weather      66.7%  2/3
+    Dee      Game      Game         66.7%  2/3
+                       Chat app      0.0%  0
+                       (no place)   33.3%  1/3
+    Eli      Weather   Game         66.7%  2/3
+                       Weather      33.3%  1/3
+
+    """
+  check_command("draw --seed 7", rows, CommandResult { stdout: expected })
+}
+
+test "names that only look alike are different students" with scenarios {
+  students = ["Le An", "Lean", "Le-An", "Lê An"].map(name => "student,{name},Game")
+  expected = """
+    Student  Choice  Chance  Exactly
+    Le An    Game    100.0%  1
+    Lean     Game    100.0%  1
+    Le-An    Game    100.0%  1
+    Lê An    Game    100.0%  1
+
+    """
+  check_command("odds", ["project,Game,4"] + students, CommandResult { stdout: expected })
+}
