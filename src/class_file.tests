@@ -1,7 +1,8 @@
 import random
+import ./lottery { Lottery }
 import ./odds { Odds }
 import ./roster { Project, Student }
-import ./samples { crowded_class, small_class }
+import ./samples { Gap, crowded_class, invisible_char, small_class }
 
 test "a spreadsheet's export is read, with its padding, quotes and byte-order mark" {
   rows: List<Text> = [
@@ -60,13 +61,6 @@ fn outcome(file: Str) -> Text {
   "{class.projects.map(each => each.capacity)} {class.students.map(each => each.ranking)}"
 }
 
-fn invisible_char(range: u8, offset: u16) -> Char {
-  bounds = unicode.property_ranges("Default_Ignorable_Code_Point") else panic("it's a property")
-  first = 2 * (Int(range) % (bounds.size / 2))
-  code = bounds[first] + Int(offset) % (bounds[first + 1] - bounds[first] + 1)
-  Char.of(u32(code)) else panic("a property has only characters")
-}
-
 test "a file means what it looks like, wherever it has an invisible character" (
   range: u8,
   offset: u16,
@@ -105,6 +99,28 @@ test "a class that's written out is read back the same" (seed: Int) {
   read_back = parse(rows_of(class).join("\n"))
   expect read_back.projects == class.projects
   expect read_back.students == class.students
+}
+
+// Returns a quoted cell for a sample's name, such as p0, with one of the gaps after its letter.
+fn respaced(name: Str, gaps: [Gap], edit rng: random.Rng) -> Text {
+  "\"{name[..1]}{gaps[rng.below(gaps.size)].spelling()}{name[1..]}\""
+}
+
+test "the gaps in a class's names never change its lottery" (seed: Int, gaps: [Gap; 3]) {
+  class = small_class(seed)
+  var rng = random.new(seed), file = ""
+  for project in class.projects {
+    file.add("\nproject,{respaced(project.name, gaps, edit rng)},{project.capacity}")
+  }
+
+  for student in class.students {
+    file.add("\nstudent,{respaced(student.name, gaps, edit rng)}")
+    for at in student.ranking {
+      file.add(",{respaced(class.projects[at].name, gaps, edit rng)}")
+    }
+  }
+
+  expect Lottery(Odds(parse(file))).assignments == Lottery(Odds(class)).assignments
 }
 
 // Returns each student's chance of each project and of no place, in the order of their names.

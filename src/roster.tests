@@ -1,3 +1,5 @@
+import ./samples { Gap, invisible_char }
+
 fn two_projects() -> Roster {
   var roster = Roster.new()
   roster.add_project("Chat", 2)
@@ -41,6 +43,60 @@ test "any other character makes a different name" (char: Char) {
   var roster = two_projects()
   roster.add_student("Ann", [])
   expect roster.add_student("An{char}n", []) succeeds
+}
+
+// Returns one name twice, with different gaps, case and ways of typing its accent.
+fn two_spellings(gaps: [Gap; 4]) -> (Text, Text) {
+  [a, b, c, d] = gaps
+  ("Zoé{a.spelling()}van{b.spelling()}Dam", "ZOE\u{301}{c.spelling()}Van{d.spelling()}dam")
+}
+
+test "however the gaps in a name are typed, it enters only once" (gaps: [Gap; 4]) {
+  (name, again) = two_spellings(gaps)
+  var roster = Roster.new()
+  roster.add_project(name, 1)
+  roster.add_student(name, [])
+  expect roster.add_student(again, []) fails :duplicate_student(_)
+  expect roster.add_project(again, 1) fails :duplicate_project(_)
+  expect roster.add_student("Bo", [name, again]) fails :ranked_twice(_)
+}
+
+test "however the gaps in a choice are typed, it finds its project" (gaps: [Gap; 4]) {
+  (name, choice) = two_spellings(gaps)
+  var roster = two_projects()
+  roster.add_project(name, 1)
+  roster.add_student(choice, [choice])
+  expect roster.projects[2].name == name
+  expect roster.students == [Student { name: choice, ranking: [2] }]
+}
+
+test "where a gap is counts, and an invisible character isn't one" (
+  gap: Gap,
+  range: u8,
+  offset: u16,
+) {
+  var roster = Roster.new()
+  roster.add_student("Le{gap.spelling()}an", [])
+  expect roster.add_student("Lea{gap.spelling()}n", []) succeeds
+  expect roster.add_student("Le{invisible_char(range, offset)}an", []) succeeds
+}
+
+test "a character is a gap exactly if Unicode calls it white space" {
+  var gaps = List<Int>()
+  for code in 0..=0xffff {
+    char = Char.of(u32(code)) else continue
+    if spelling.key("a{char}b") == spelling.key("a b") { gaps.push(code) }
+  }
+
+  expect gaps.map(code => code.hex(2)).join(" ")
+    == "09 0a 0b 0c 0d 20 85 a0 1680 2000 2001 2002 2003 2004 2005 2006 2007 2008 2009 200a "
+      + "2028 2029 202f 205f 3000"
+}
+
+test "a letter from another alphabet makes another name" {
+  var roster = Roster.new()
+  roster.add_student("Ann", [])
+  expect roster.add_student("\u{410}nn", []) succeeds
 }
 
 test "a student whose ranking was refused can try again" {

@@ -1,6 +1,7 @@
 // Classes for the tests of several modules.
 import big { Nat }
 import random
+import unicode
 import ./roster { Roster }
 
 // The projects are called p0, p1 and so on, and the students s0, s1 and so on.
@@ -74,6 +75,34 @@ pub fn spell(pieces: AwkwardText) -> Text {
       :awkward(kind) => text.add(kind.spelling)
       :other(char) => text.push_char(char)
     }
+  }
+
+  text
+}
+
+// Any two numbers pick one of the characters that have this Unicode property.
+fn char_with(property: Str, range: u8, offset: u16) -> Char {
+  bounds = unicode.property_ranges(property) else panic("it's a property")
+  first = 2 * (Int(range) % (bounds.size / 2))
+  code = bounds[first] + Int(offset) % (bounds[first + 1] - bounds[first] + 1)
+  Char.of(u32(code)) else panic("a property has only characters")
+}
+
+pub fn invisible_char(range: u8, offset: u16) -> Char {
+  char_with("Default_Ignorable_Code_Point", range, offset)
+}
+
+// A run of white space, which may have invisible characters anywhere in it.
+pub data Gap { before: List<Blank>, space: (u8, u16), after: List<Blank> }
+pub type Blank = space(u8, u16) | invisible(u8, u16)
+
+pub fn Gap.spelling(self) -> Text {
+  var text = ""
+  for blank in @before + [Blank.space(@space.0, @space.1)] + @after {
+    text.push_char(match blank {
+      :space(range, offset) => char_with("White_Space", range, offset)
+      :invisible(range, offset) => invisible_char(range, offset)
+    })
   }
 
   text
