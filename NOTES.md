@@ -3,7 +3,6 @@
 ## Open questions
 - The spec asks for "complete assignments", but gives each student "at most one" project. Here an assignment is complete when it settles every student, with a project or with no place. Nobody is put in a project that they didn't list, even if it has room. Should they be offered one afterward?
 - May a student rank two projects equally? Here they can't, since the method needs one favorite at a time.
-- Should names that only look alike be refused as repeats? Here "Ann Lee" with one space, with two and with a no-break space are three students, as are names with look-alike letters from another alphabet. So someone who is entered in two of those ways gets two chances, unless the instructor notices.
 - Should the command refuse a short seed? Here it takes any that isn't blank. But over all the rolls of four dice, each of 30 students who want one place has a chance of between 2.6% and 4.0%, and not 3.3%, and whoever orders the file could work out whose is best. README.md advises twenty dice.
 
 ## Rules that always hold
@@ -13,14 +12,16 @@
 4. Anyone who ranks the projects as I do has the same chances as I have.
 5. My chances are what I'd get if we all ate our favorite remaining project at the same speed.
 6. No classmate has a better chance than I have at my first choice, or at my top two, and so on.
-7. The same class and the same seed always give the same draw, in later versions too, and the draw favors no ticket.
+7. The same class and the same seed always give the same draw, and the draw favors no ticket. A class that was accepted keeps its odds, its lottery and its draws in later versions, unless it has a repeat.
 8. If my entry is valid, it's accepted, with my choices in the order that I gave them. A project keeps the capacity that it was given.
 9. Every class gets a lottery.
 10. Luck changes my team's size, or the number of us with no place, by at most one.
 11. I can tell from a draw exactly what its seed was.
+12. However the gaps between the words of my name are typed, I can enter only once. The same goes for a project.
+13. My choice finds its project, however the gaps between its words are typed.
 
 ## Other rules that a user would notice
-- Names that differ only in case, surrounding spaces, invisible characters or how an accent was typed are the same name. A name or a cell with nothing to see is blank.
+- Names that differ only in case, surrounding spaces, invisible characters or how an accent was typed are the same name. An invisible character doesn't split a run of white space, and alone it isn't a space. A name or a cell with nothing to see is blank.
 - A blank or repeated name, an unknown project or a project that's ranked twice is refused. The command stops at one such mistake, and gives its line.
 - A capacity may be 0, a ranking may be empty, and so may the whole class.
 - The file is UTF-8, with commas and no header. Its rows may come in any order, and blank rows and blank choices are skipped.

@@ -14,6 +14,10 @@ Write the class as a CSV file, such as examples/class.csv. A project has a capac
     student,Dee,Game,Chat app
     student,Eli,Game,Weather
 
+When names are compared, here and in the library, any run of white space counts as one space, including tabs, line breaks and no-break spaces. Case, invisible characters and how an accent was typed don't count. A repeated name is refused, and a name is printed as its own row spells it.
+
+Other look-alikes are different names. `Le An`, `Lean`, `Le-An` and `Lê An` are four students, and a letter from another alphabet makes another name. The file can't tell whether they're one person, who would get a chance for each, so **check the names against your class list before you publish.**
+
 Then build the command and run it:
 
     stet build -o tmp/fair-odds
@@ -84,14 +88,14 @@ These are proved for every class:
 The proofs stop here:
 
 - They suppose that memory and the stack don't run out, and say nothing of how long a call takes.
-- They rely on Stet's packages for big numbers, SHA-256 and Unicode. Which names count as blank or as the same is up to src/spelling.stet. That it ignores case, invisible characters and how an accent was typed is only tested.
+- They rely on Stet's packages for big numbers, SHA-256 and Unicode. Which names count as blank or as the same is up to src/spelling.stet. That it ignores case, invisible characters, and how an accent or a gap between words was typed is only tested.
 - Picking a ticket isn't proved to end, since that depends on SHA-256's output. If that's as good as random, each try succeeds at least half the time, and all tickets are equally likely. The evenness is tested.
 - A chance is put in lowest terms by Stet's `gcd`, which isn't proved. That this loses nothing is checked on every call, and that the terms are the lowest is tested. Building the odds and the lottery doesn't use it.
 
 These are only tested:
 
 - That the order of the file's rows never changes the odds.
-- That a class keeps the same lottery from one version to the next, so that a published draw can be repeated. The tickets and places are pinned for 300 small classes, and for classes of 30, 150 and 1,000 students.
+- That a class with no repeat keeps the same lottery from one version to the next, so that a published draw can be repeated. The tickets and places are pinned for 300 small classes, and for classes of 30, 150 and 1,000 students.
 - Reading the file and the command line, which reason a refusal gives, and all that's printed. test/audit.py checks the command's output for 1,000 students against a separate version in Python.
 
 There's no limit on a class's size, but the lottery grows roughly with its square. With 100 projects and five choices each, a draw took 0.3 seconds for 1,000 students, and 38 seconds and 2.4 GB for 10,000. When everyone ranked all 100, it took 0.9 seconds for 1,000, and 7 seconds for 3,000, and 10,000 was stopped after 100 seconds and 4.7 GB.

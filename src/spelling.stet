@@ -11,8 +11,10 @@ pub fn visible_part(text: Str) -> Text {
   unicode.trim(visible)
 }
 
-// Two names are the same if their keys are. Case doesn't count, nor how an accent was typed.
+// Two names are the same if their keys are. Case doesn't count, nor how an accent was typed, and
+// any run of white space between words counts as one space.
 pub fn key(name: Str) -> Text {
   // Trimming first shows the prover that a name keeps its key when it's stored.
-  unicode.name_key(visible_part(unicode.trim(name)))
+  folded = unicode.name_key(visible_part(unicode.trim(name)))
+  unicode.words(folded).join(" ")
 }
