@@ -3,7 +3,6 @@
 ## Open questions
 - The spec asks for "complete assignments", but gives each student "at most one" project. Here an assignment is complete when it settles every student, with a project or with no place. Nobody is put in a project that they didn't list, even if it has room. Should they be offered one afterward?
 - May a student rank two projects equally? Here they can't, since the method needs one favorite at a time.
-- Should the command refuse a short seed? Here it takes any that isn't blank. But over all the rolls of four dice, each of 30 students who want one place has a chance of between 2.6% and 4.0%, and not 3.3%, and whoever orders the file could work out whose is best. README.md advises twenty dice.
 
 ## Rules that always hold
 1. No draw puts more students in a project than it has places.

@@ -23,11 +23,11 @@ Then build the command and run it:
     stet build -o tmp/fair-odds
     tmp/fair-odds odds examples/class.csv       # each student's chances
     tmp/fair-odds lottery examples/class.csv    # every assignment that can be drawn
-    tmp/fair-odds draw examples/class.csv --seed "4 1 6 2"
+    tmp/fair-odds draw examples/class.csv --seed "4 1 6 2 5 3 3 6 1 2 4 6 5 1 3 2 6 4 5 2"
 
 The draw begins:
 
-    Seed        4 1 6 2
+    Seed        4 1 6 2 5 3 3 6 1 2 4 6 5 1 3 2 6 4 5 2
     Ticket      1
     Assignment  2 of 3
 
@@ -36,7 +36,7 @@ The draw begins:
                        Game         33.3%  1/3
                        Weather      33.3%  1/3
 
-**Publish the file and the lottery first, and then choose the seed in public,** say by rolling dice. Whoever can try several seeds, or reorder the file once they know the seed, can choose the result. Use twenty dice or more, and not the four of this example, since the odds only hold if far more seeds were possible than anyone could try.
+**Publish the file and the lottery first, and then choose the seed in public,** say by rolling dice. Whoever can try several seeds, or reorder the file once they know the seed, can choose the result. Use twenty dice or more, since the odds only hold if far more seeds were possible than anyone could try. A short seed is still accepted, since its length doesn't show how it was chosen.
 
 The exit code is 1 for a mistake in the class, 2 for a wrong command line or a file that can't be read, and 3 if output was lost.
 
@@ -56,7 +56,7 @@ fn main() {
   odds = Odds(roster)
   Console.print("Ann's chance is {odds.chance(0, 0)}")
 
-  draw = Draw(Lottery(odds), "4 1 6 2")
+  draw = Draw(Lottery(odds), "4 1 6 2 5 3 3 6 1 2 4 6 5 1 3 2 6 4 5 2")
   if draw.places[0] is some(project) { Console.print("She gets {roster.projects[project].name}") }
 }
 ```

@@ -10,7 +10,7 @@ fn main() {
   roster.add_student("Cy", ["Game", "Chat app"])
 
   odds = Odds(roster)
-  draw = Draw(Lottery(odds), "4 1 6 2")
+  draw = Draw(Lottery(odds), "4 1 6 2 5 3 3 6 1 2 4 6 5 1 3 2 6 4 5 2")
   for at, student in roster.students {
     for project in student.ranking {
       mark = if draw.places[at] == project { ", drawn" } else { "" }
