@@ -1,8 +1,7 @@
 # Notes
 
 ## Open questions
-- The spec asks for "complete assignments", but gives each student "at most one" project. Here an assignment is complete when it settles every student, with a project or with no place. Nobody is put in a project that they didn't list, even if it has room. Should they be offered one afterward?
-- May a student rank two projects equally? Here they can't, since the method needs one favorite at a time.
+None.
 
 ## Rules that always hold
 1. No draw puts more students in a project than it has places.
@@ -22,6 +21,8 @@
 ## Other rules that a user would notice
 - Names that differ only in case, surrounding spaces, invisible characters or how an accent was typed are the same name. An invisible character doesn't split a run of white space, and alone it isn't a space. A name or a cell with nothing to see is blank.
 - A blank or repeated name, an unknown project or a project that's ranked twice is refused. The command stops at one such mistake, and gives its line.
+- An assignment is complete when it settles every student, with a project or with no place. Nobody is given or offered a project that they didn't list, even if it has room.
+- A ranking has no ties.
 - A capacity may be 0, a ranking may be empty, and so may the whole class.
 - The file is UTF-8, with commas and no header. Its rows may come in any order, and blank rows and blank choices are skipped.
 - The order of the rows never changes the odds, but it can change which assignments deliver them.
