@@ -17,6 +17,7 @@ pub type Capacity = roster.Capacity
 pub type Student = roster.Student
 pub type Refusal = roster.Refusal
 pub type Odds = odds.Odds
+pub type Sizes = odds.Sizes
 pub type Fraction = fraction.Fraction
 pub type Lottery = lottery.Lottery
 pub type Assignment = lottery.Assignment

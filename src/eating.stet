@@ -1,8 +1,8 @@
 // The probabilistic serial method. For one unit of time, every student eats their favorite
 // remaining project, at a speed of one place per unit. What they eat of it is their chance of it.
 //
-// The result is just the time at which each project closes, since a student's shares follow from
-// those times and their own ranking.
+// The result is the time at which each project closes, since a student's shares follow from those
+// times and their own ranking, and how much of it was eaten.
 import big { Nat }
 import ./fraction { Fraction }
 import ./naturals { minus }
@@ -12,7 +12,7 @@ part proofs/eating, proofs/ending, proofs/envy
 
 // Times are whole numbers of ticks, and the meal lasts `ticks` of them. A project closes when it
 // runs out, or else when the meal ends.
-pub data Timeline { ticks: Nat, closes: List<Nat> }
+pub data Timeline { ticks: Nat, closes: List<Nat>, eaten: List<Nat> }
 
 pub spec fn closing(closes: [Nat], project: Int) -> Int {
   claim result >= 0
@@ -48,12 +48,15 @@ pub spec fn demand(students: [Student], closes: [Nat], project: Int) -> Int {
 // No more is eaten of a project than there is, and it closes early only if it has all been eaten.
 pub spec fn Timeline.follows_method(self, roster: Roster) -> Bool {
   end = @ticks.value()
-  end > 0 and @closes.size == roster.projects.size and every project, time in @closes {
-    time.value() <= end
-      and demand(roster.students, @closes, project) <= roster.projects[project].capacity * end
-      and (time.value() == end
-        or demand(roster.students, @closes, project) == roster.projects[project].capacity * end)
-  }
+  end > 0
+    and @closes.size == @eaten.size == roster.projects.size
+    and every project, time in @closes {
+      time.value() <= end
+        and demand(roster.students, @closes, project) == @eaten[project].value()
+        and demand(roster.students, @closes, project) <= roster.projects[project].capacity * end
+        and (time.value() == end
+          or demand(roster.students, @closes, project) == roster.projects[project].capacity * end)
+    }
 }
 
 pub fn eat(roster: Roster) -> Timeline {
@@ -78,7 +81,8 @@ pub fn eat(roster: Roster) -> Timeline {
     proof something_closes(roster, coarse, earlier, meal, wait, eaters)
   }
 
-  Timeline { ticks: meal.ticks, closes: meal.open_until }
+  eaten = meal.eaten(roster)
+  Timeline { ticks: meal.ticks, closes: meal.open_until, eaten }
 }
 
 // Returns how many ticks a student with this ranking spends on the project.
@@ -132,6 +136,19 @@ fn Meal.new(roster: Roster) -> Meal {
     left: roster.projects.map(project => Nat.from_u64(u64(project.capacity))),
     open_until,
   }
+}
+
+// Returns how much of each project has been eaten, which is quicker than adding up the shares.
+fn Meal.eaten(self, roster: Roster) -> List<Nat> {
+  proved require @is_balanced(roster)
+  claim result.size == @left.size
+  claim every project, amount in result {
+    amount.value() == demand(roster.students, @open_until, project)
+  }
+
+  List.filled_by(@left.size, project => {
+    minus(@ticks.mul(Nat.from_u64(u64(roster.projects[project].capacity))), @left[project])
+  })
 }
 
 // Returns how many students are eating each project.

@@ -115,6 +115,17 @@ pub proof fn luck_changes_a_size_by_at_most_one(
   }
 }
 
+// Every draw gives a team, and the students with no place, one of the sizes that the odds tell.
+pub proof fn sizes_are_as_told(lottery: Lottery, assignment: Size) {
+  require assignment < lottery.assignments.size
+
+  spec drawn = lottery.assignments[assignment]
+  claim lottery.odds.unplaced_sizes().has(drawn.team_size(none))
+  claim every project in 0..lottery.odds.roster.projects.size {
+    lottery.odds.team_sizes(project).has(headcount(drawn.places, project))
+  }
+}
+
 // Returns a row for each student, with a column for each project, and a last one for no place.
 fn ticket_table(odds: Odds) -> List<List<Nat>> {
   claim result.size == odds.roster.students.size and tabulates(result, odds)

@@ -1,5 +1,6 @@
 import codec
 import sha256
+import ./odds { Sizes }
 import ./samples { crowded_class, roster_of, small_class }
 
 // Counts up the spec's promises from the assignments themselves.
@@ -64,6 +65,25 @@ test "luck changes a team's size, or how many get no place, by at most one" (see
     expect sizes[sizes.size - 1] - sizes[0] <= 1
   }
 }
+
+fn sizes_drawn(lottery: Lottery, place: Size?) -> Sizes {
+  sizes = lottery.assignments.map(each => each.places.count(given => given == place)).sorted()
+  Sizes { smallest: sizes[0], largest: sizes[sizes.size - 1] }
+}
+
+fn check_sizes(roster: Roster) {
+  lottery = Lottery(Odds(roster))
+  expect lottery.odds.unplaced_sizes() == sizes_drawn(lottery, none)
+  for project in 0..roster.projects.size {
+    expect lottery.odds.team_sizes(project) == sizes_drawn(lottery, project)
+  }
+}
+
+test "the odds tell the smallest and largest size that a draw can give" (seed: Int) {
+  check_sizes(small_class(seed))
+}
+
+test "the sizes are right when the tickets outgrow 64 bits" { check_sizes(crowded_class()) }
 
 // A digest of which tickets give which places. With the seed, that's all that decides a draw.
 fn fingerprint(classes: [Roster]) -> Text {

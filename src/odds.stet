@@ -89,6 +89,46 @@ pub fn Odds.chance_of_no_place(self, student: Size) -> Fraction {
   Fraction(@unplaced_tickets(student), @timeline.ticks)
 }
 
+// The sizes that a draw can give a team. They're the same, or one apart.
+pub data Sizes { smallest: Size, largest: Size }
+
+// They're `part / whole`, rounded down and up.
+pub spec fn Sizes.surround(self, part: Int, whole: Int) -> Bool {
+  part - whole < @smallest * whole <= part <= @largest * whole < part + whole
+}
+
+pub spec fn Sizes.has(self, size: Int) -> Bool { size == @smallest or size == @largest }
+
+pub fn Odds.team_sizes(self, project: Size) -> Sizes {
+  require project < @roster.projects.size
+  claim result.surround(@owed_in_all(project), @total())
+
+  @sizes_for(@timeline.eaten[project])
+}
+
+// Returns how many students a draw can leave without a place.
+pub fn Odds.unplaced_sizes(self) -> Sizes {
+  claim result.surround(@unplaced_in_all(), @total())
+
+  var tickets = Nat.zero()
+  for student in 0..@roster.students.size {
+    invariant tickets.value() == range_list(0, student).sum(each => @unplaced(each))
+
+    tickets = tickets.add(@unplaced_tickets(student))
+  }
+
+  @sizes_for(tickets)
+}
+
+fn Odds.sizes_for(self, tickets: Nat) -> Sizes {
+  proved require tickets.value() <= @roster.students.size * @total()
+  claim result.surround(tickets.value(), @total())
+
+  average = tickets.div_rem(@timeline.ticks) else panic("the total isn't zero")
+  smallest = Size(average.quotient.to_u64() else panic("a team is no larger than the class"))
+  Sizes { smallest, largest: if average.remainder.is_zero() { smallest } else { smallest + 1 } }
+}
+
 pub proof fn same_ranking_gives_same_chances(odds: Odds, one: Size, other: Size, project: Size) {
   require one < odds.roster.students.size, other < odds.roster.students.size
   require project < odds.roster.projects.size
