@@ -6,7 +6,7 @@
 import big { Nat }
 import ./fraction { Fraction }
 import ./naturals { minus }
-import ./roster { Roster, Student, ranks_only }
+import ./roster { Capacity, Student, ranks_only }
 
 part proofs/eating, proofs/ending, proofs/envy
 
@@ -46,42 +46,54 @@ pub spec fn demand(students: [Student], closes: [Nat], project: Int) -> Int {
 }
 
 // No more is eaten of a project than there is, and it closes early only if it has all been eaten.
-pub spec fn Timeline.follows_method(self, roster: Roster) -> Bool {
+pub spec fn Timeline.follows_method(self, students: [Student], capacities: [Capacity]) -> Bool {
   end = @ticks.value()
-  end > 0
-    and @closes.size == @eaten.size == roster.projects.size
-    and every project, time in @closes {
-      time.value() <= end
-        and demand(roster.students, @closes, project) == @eaten[project].value()
-        and demand(roster.students, @closes, project) <= roster.projects[project].capacity * end
-        and (time.value() == end
-          or demand(roster.students, @closes, project) == roster.projects[project].capacity * end)
-    }
+  end > 0 and @closes.size == @eaten.size == capacities.size and every project, time in @closes {
+    time.value() <= end
+      and demand(students, @closes, project) == @eaten[project].value()
+      and demand(students, @closes, project) <= capacities[project] * end
+      and (time.value() == end or demand(students, @closes, project) == capacities[project] * end)
+  }
 }
 
-pub fn eat(roster: Roster) -> Timeline {
-  claim result.follows_method(roster)
+pub fn eat(students: [Student], capacities: [Capacity]) -> Timeline {
+  proved require every student in students { ranks_only(student.ranking, capacities.size) }
+  claim result.follows_method(students, capacities)
 
-  var meal = Meal.new(roster)
+  var meal = Meal.new(students, capacities)
   while meal.now.compare(meal.ticks) < 0 {
     // Every bit of each project is accounted for, at every closing.
-    invariant meal.is_in_step() and meal.is_balanced(roster)
+    invariant meal.is_in_step() and meal.is_balanced(students, capacities)
     decreases meal.closings_to_come()
 
-    eaters = count_eaters(roster.students, meal.left)
+    eaters = count_eaters(students, meal.left)
     wait = meal.time_to_next_closing(eaters)
 
     spec coarse = meal
     meal.subdivide(wait.denominator)
-    proof subdividing_keeps_balance(roster, coarse, meal, wait.denominator.value(), eaters)
+    proof subdividing_keeps_balance(
+      students,
+      capacities,
+      coarse,
+      meal,
+      wait.denominator.value(),
+      eaters,
+    )
 
     spec earlier = meal
     meal.advance(wait.numerator, eaters)
-    proof advancing_keeps_balance(roster, earlier, meal, wait.numerator.value(), eaters)
-    proof something_closes(roster, coarse, earlier, meal, wait, eaters)
+    proof advancing_keeps_balance(
+      students,
+      capacities,
+      earlier,
+      meal,
+      wait.numerator.value(),
+      eaters,
+    )
+    proof something_closes(students, coarse, earlier, meal, wait, eaters)
   }
 
-  eaten = meal.eaten(roster)
+  eaten = meal.eaten(students, capacities)
   Timeline { ticks: meal.ticks, closes: meal.open_until, eaten }
 }
 
@@ -117,37 +129,34 @@ spec fn Meal.is_in_step(self) -> Bool {
 }
 
 // What was eaten of each project and what's left of it add up to its capacity.
-spec fn Meal.is_balanced(self, roster: Roster) -> Bool {
-  @left.size == roster.projects.size and every project, left in @left {
-    demand(roster.students, @open_until, project) + left.value()
-      == roster.projects[project].capacity * @ticks.value()
+spec fn Meal.is_balanced(self, students: [Student], capacities: [Capacity]) -> Bool {
+  @left.size == capacities.size and every project, left in @left {
+    demand(students, @open_until, project) + left.value() == capacities[project] * @ticks.value()
   }
 }
 
-fn Meal.new(roster: Roster) -> Meal {
-  claim result.is_in_step() and result.is_balanced(roster) and result.now.value() == 0
+fn Meal.new(students: [Student], capacities: [Capacity]) -> Meal {
+  claim result.is_in_step() and result.is_balanced(students, capacities) and result.now.value() == 0
 
-  open_until = List.filled(roster.projects.size, Nat.zero())
-  prove every project in 0..open_until.size { demand(roster.students, open_until, project) == 0 }
+  open_until = List.filled(capacities.size, Nat.zero())
+  prove every project in 0..open_until.size { demand(students, open_until, project) == 0 }
 
   Meal {
     ticks: Nat.from_u64(1),
     now: Nat.zero(),
-    left: roster.projects.map(project => Nat.from_u64(u64(project.capacity))),
+    left: capacities.map(capacity => Nat.from_u64(u64(capacity))),
     open_until,
   }
 }
 
 // Returns how much of each project has been eaten, which is quicker than adding up the shares.
-fn Meal.eaten(self, roster: Roster) -> List<Nat> {
-  proved require @is_balanced(roster)
+fn Meal.eaten(self, students: [Student], capacities: [Capacity]) -> List<Nat> {
+  proved require @is_balanced(students, capacities)
   claim result.size == @left.size
-  claim every project, amount in result {
-    amount.value() == demand(roster.students, @open_until, project)
-  }
+  claim every project, amount in result { amount.value() == demand(students, @open_until, project) }
 
   List.filled_by(@left.size, project => {
-    minus(@ticks.mul(Nat.from_u64(u64(roster.projects[project].capacity))), @left[project])
+    minus(@ticks.mul(Nat.from_u64(u64(capacities[project]))), @left[project])
   })
 }
 

@@ -7,7 +7,10 @@ import ./roster { Roster }
 
 // Every chance is a whole number of tickets, out of `total_tickets()`.
 pub type Odds { pub readonly roster: Roster, timeline: Timeline }
-  claim @timeline.follows_method(@roster)
+  claim @timeline.follows_method(
+    @roster.students,
+    @roster.projects.map(project => project.capacity),
+  )
 
 // What `total_tickets`, `tickets` and `unplaced_tickets` return, for claims to use.
 pub spec fn Odds.total(self) -> Int { @timeline.ticks.value() }
@@ -40,7 +43,7 @@ pub fn Odds.new(take roster: Roster) -> Odds {
   claim terminates
   claim identical(result.roster, old roster)
 
-  timeline = eating.eat(roster)
+  timeline = eating.eat(roster.students, roster.projects.map(project => project.capacity))
   Odds { roster, timeline }
 }
 

@@ -51,26 +51,27 @@ spec fn is_advanced(before: Meal, after: Meal, duration: Int, eaters: [u64]) -> 
 }
 
 proof fn subdividing_keeps_balance(
-  roster: Roster,
+  students: [Student],
+  capacities: [Capacity],
   before: Meal,
   after: Meal,
   parts: Int,
   eaters: [u64],
 ) {
   require parts > 0, is_subdivided(before, after, parts)
-  require before.is_in_step(), before.is_balanced(roster)
-  require counts_eaters(eaters, roster.students, before.left)
-  claim after.is_in_step() and after.is_balanced(roster)
-  claim counts_eaters(eaters, roster.students, after.left)
+  require before.is_in_step(), before.is_balanced(students, capacities)
+  require counts_eaters(eaters, students, before.left)
+  claim after.is_in_step() and after.is_balanced(students, capacities)
+  claim counts_eaters(eaters, students, after.left)
 
   prove every project in 0..eaters.size {
-    demand(roster.students, after.open_until, project) + after.left[project].value()
-      == roster.projects[project].capacity * after.ticks.value()
+    demand(students, after.open_until, project) + after.left[project].value()
+      == capacities[project] * after.ticks.value()
   } by {
-    demand_scales(roster.students, before.open_until, after.open_until, parts, project)
+    demand_scales(students, before.open_until, after.open_until, parts, project)
   }
 
-  prove every student in roster.students {
+  prove every student in students {
     favorite(student.ranking, after.left) == favorite(student.ranking, before.left)
   } by {
     scaling_keeps_favorite(student.ranking, before.left, after.left, parts)
@@ -83,22 +84,24 @@ proof fn scaling_keeps_favorite(ranking: [Size], before: [Nat], after: [Nat], fa
 }
 
 proof fn advancing_keeps_balance(
-  roster: Roster,
+  students: [Student],
+  capacities: [Capacity],
   before: Meal,
   after: Meal,
   duration: Int,
   eaters: [u64],
 ) {
+  require every student in students { ranks_only(student.ranking, capacities.size) }
   require duration >= 0, is_advanced(before, after, duration, eaters)
-  require before.is_in_step(), before.is_balanced(roster)
-  require counts_eaters(eaters, roster.students, before.left)
-  claim after.is_in_step() and after.is_balanced(roster)
+  require before.is_in_step(), before.is_balanced(students, capacities)
+  require counts_eaters(eaters, students, before.left)
+  claim after.is_in_step() and after.is_balanced(students, capacities)
 
   prove every project in 0..eaters.size {
-    demand(roster.students, after.open_until, project) + after.left[project].value()
-      == roster.projects[project].capacity * after.ticks.value()
+    demand(students, after.open_until, project) + after.left[project].value()
+      == capacities[project] * after.ticks.value()
   } by {
-    demand_grows(roster.students, before, after.open_until, duration, project)
+    demand_grows(students, before, after.open_until, duration, project)
   }
 }
 

@@ -36,7 +36,7 @@ proof fn ratios_are_equal(a: Int, b: Int, c: Int, d: Int, e: Int, f: Int) {
 }
 
 proof fn something_closes(
-  roster: Roster,
+  students: [Student],
   before: Meal,
   subdivided: Meal,
   after: Meal,
@@ -44,7 +44,7 @@ proof fn something_closes(
   eaters: [u64],
 ) {
   require before.now.value() < before.ticks.value()
-  require counts_eaters(eaters, roster.students, before.left)
+  require counts_eaters(eaters, students, before.left)
   require before.closes_after(wait.numerator.value(), wait.denominator.value(), eaters)
   require is_subdivided(before, subdivided, wait.denominator.value())
   require is_advanced(subdivided, after, wait.numerator.value(), eaters)
