@@ -11,7 +11,7 @@ import ./roster { Capacity, Student, ranks_only }
 part proofs/eating, proofs/ending, proofs/envy
 
 // Times are whole numbers of ticks, and the meal lasts `ticks` of them. A project closes when it
-// runs out, or else when the meal ends.
+// runs out, or else when the meal ends. One that closing.stet has closed just has no places here.
 pub data Timeline { ticks: Nat, closes: List<Nat>, eaten: List<Nat> }
 
 pub spec fn closing(closes: [Nat], project: Int) -> Int {

@@ -1,25 +1,23 @@
 // The chances that are published to a class.
 import big { Nat }
-import ./eating { Timeline }
+import ./closing { Plan }
+import ./eating
 import ./fraction { Fraction }
 import ./naturals { minus }
 import ./roster { Roster }
 
 // Every chance is a whole number of tickets, out of `total_tickets()`.
-pub type Odds { pub readonly roster: Roster, timeline: Timeline }
-  claim @timeline.follows_method(
-    @roster.students,
-    @roster.projects.map(project => project.capacity),
-  )
+pub type Odds { pub readonly roster: Roster, plan: Plan }
+  claim @plan.follows_method(@roster) and not @plan.leaves_short(@roster)
 
 // What `total_tickets`, `tickets` and `unplaced_tickets` return, for claims to use.
-pub spec fn Odds.total(self) -> Int { @timeline.ticks.value() }
+pub spec fn Odds.total(self) -> Int { @plan.timeline.ticks.value() }
 
 pub spec fn Odds.owed(self, student: Int, project: Int) -> Int {
   claim result >= 0
 
   if @roster.students.get(student) is some(found) {
-    eating.share(found.ranking, @timeline.closes, project)
+    eating.share(found.ranking, @plan.timeline.closes, project)
   } else {
     0
   }
@@ -43,14 +41,21 @@ pub fn Odds.new(take roster: Roster) -> Odds {
   claim terminates
   claim identical(result.roster, old roster)
 
-  timeline = eating.eat(roster.students, roster.projects.map(project => project.capacity))
-  Odds { roster, timeline }
+  plan = closing.settle(roster)
+  Odds { roster, plan }
+}
+
+// Tells whether the project was closed because it couldn't reach its minimum.
+pub fn Odds.is_closed(self, project: Size) -> Bool {
+  require project < @roster.projects.size
+
+  @plan.is_closed[project]
 }
 
 pub fn Odds.total_tickets(self) -> Nat {
   claim result.value() == @total() > 0
 
-  @timeline.ticks
+  @plan.timeline.ticks
 }
 
 // Returns how many of the tickets put the student in the project.
@@ -58,7 +63,7 @@ pub fn Odds.tickets(self, student: Size, project: Size) -> Nat {
   require student < @roster.students.size, project < @roster.projects.size
   claim result.value() == @owed(student, project)
 
-  @timeline.time_spent(@roster.students[student].ranking, project)
+  @plan.timeline.time_spent(@roster.students[student].ranking, project)
 }
 
 // Returns how many of the tickets leave the student without a place.
@@ -73,23 +78,23 @@ pub fn Odds.unplaced_tickets(self, student: Size) -> Nat {
     placed = placed.add(@tickets(student, project))
   }
 
-  proof eating.shares_add_up(@roster.students[student].ranking, @timeline.closes)
-  proof eating.finishes_by(@roster.students[student].ranking, @timeline.closes, @total())
-  minus(@timeline.ticks, placed)
+  proof eating.shares_add_up(@roster.students[student].ranking, @plan.timeline.closes)
+  proof eating.finishes_by(@roster.students[student].ranking, @plan.timeline.closes, @total())
+  minus(@plan.timeline.ticks, placed)
 }
 
 pub fn Odds.chance(self, student: Size, project: Size) -> Fraction {
   require student < @roster.students.size, project < @roster.projects.size
   claim result.equals(@owed(student, project), @total())
 
-  Fraction(@tickets(student, project), @timeline.ticks)
+  Fraction(@tickets(student, project), @plan.timeline.ticks)
 }
 
 pub fn Odds.chance_of_no_place(self, student: Size) -> Fraction {
   require student < @roster.students.size
   claim result.equals(@unplaced_tickets(student).value(), @total())
 
-  Fraction(@unplaced_tickets(student), @timeline.ticks)
+  Fraction(@unplaced_tickets(student), @plan.timeline.ticks)
 }
 
 // The sizes that a draw can give a team. They're the same, or one apart.
@@ -106,7 +111,7 @@ pub fn Odds.team_sizes(self, project: Size) -> Sizes {
   require project < @roster.projects.size
   claim result.surround(@owed_in_all(project), @total())
 
-  @sizes_for(@timeline.eaten[project])
+  @sizes_for(@plan.timeline.eaten[project])
 }
 
 // Returns how many students a draw can leave without a place.
@@ -127,7 +132,7 @@ fn Odds.sizes_for(self, tickets: Nat) -> Sizes {
   proved require tickets.value() <= @roster.students.size * @total()
   claim result.surround(tickets.value(), @total())
 
-  average = tickets.div_rem(@timeline.ticks) else panic("the total isn't zero")
+  average = tickets.div_rem(@plan.timeline.ticks) else panic("the total isn't zero")
   smallest = Size(average.quotient.to_u64() else panic("a team is no larger than the class"))
   Sizes { smallest, largest: if average.remainder.is_zero() { smallest } else { smallest + 1 } }
 }
@@ -147,7 +152,7 @@ pub proof fn nobody_envies(odds: Odds, student: Size, classmate: Size, top: Size
   spec wanted = odds.roster.students[student].ranking[..top]
   claim odds.owed_among(classmate, wanted) <= odds.owed_among(student, wanted)
 
-  closes = odds.timeline.closes
+  closes = odds.plan.timeline.closes
   eating.eats_until_top_choices_close(odds.roster.students[student].ranking, closes, top)
   eating.eats_only_while_open(odds.roster.students[classmate].ranking, closes, wanted)
 }

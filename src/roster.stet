@@ -1,9 +1,15 @@
-// A class: its projects with their capacities, and its students with their rankings. Other modules
-// refer to a project or a student by its position here.
+// A class: its projects with their capacities and minimums, and its students with their rankings.
+// Other modules refer to a project or a student by its position here.
 import unicode
 import ./spelling
 
 pub type Capacity = Int where it >= 0
+
+// The smallest team that a project may have. 1 is the same as no minimum.
+pub type Minimum = Int where it >= 1
+
+// Callers take a Project apart and match every Refusal, so a new field or case would break them.
+// That's why minimums have a list and a failure of their own.
 pub data Project { name: Text, capacity: Capacity }
 
 // The ranking lists the projects that the student would accept, with the favorite first.
@@ -11,11 +17,14 @@ pub data Student { name: Text, ranking: List<Size> }
 
 pub type Roster {
   pub readonly projects: List<Project> = [],
+  pub readonly minimums: List<Minimum> = [],  // for each project
   pub readonly students: List<Student> = [],
   project_by_key: Map<Text, Size> = Map(),
   student_keys: Set<Text> = Set(),
 }
   claim every student in @students { ranks_only(student.ranking, @projects.size) }
+  claim @minimums.size == @projects.size
+  claim every at, minimum in @minimums { minimum == 1 or minimum <= @projects[at].capacity }
   // The two indexes hold the names that are in the lists, and no others.
   claim every key, at in @project_by_key {
     at < @projects.size and spelling.key(@projects[at].name) == key
@@ -77,6 +86,14 @@ pub Refusal is Shown {
   }
 }
 
+pub data BadMinimum { capacity: Capacity }
+
+pub BadMinimum is Shown {
+  fn text(self) -> Text {
+    "a minimum must be a whole number from 1 to the capacity, {@capacity}"
+  }
+}
+
 pub fn Roster.new() -> Roster {
   claim result.projects.is_empty() and result.students.is_empty()
 
@@ -89,6 +106,7 @@ pub fn Roster.add_project(edit self, name: Str, capacity: Capacity) fails Refusa
   claim succeeds == (not is_blank(name) and not (old self).has_project(name))
   claim if succeeds {
     @projects == old @projects + [Project { name: unicode.trim(name), capacity }]
+      and @minimums == old @minimums + [1]
       and @students == old @students
   }
 
@@ -98,6 +116,31 @@ pub fn Roster.add_project(edit self, name: Str, capacity: Capacity) fails Refusa
   if @project_by_key.has(key) { fail Refusal.duplicate_project(name) }
   @project_by_key[key] = @projects.size
   @projects.push(Project { name: unicode.trim(name), capacity })
+  @minimums.push(1)
+}
+
+// Gives a minimum team to a project that was already added.
+pub fn Roster.set_minimum(edit self, name: Str, minimum: Int) fails Refusal | BadMinimum {
+  claim never panics
+  claim terminates
+  claim succeeds
+    == (not is_blank(name) and any project in @projects {
+      is_same_name(project.name, name) and 1 <= minimum <= project.capacity
+    })
+
+  claim @projects == old @projects and @students == old @students
+  claim if succeeds {
+    every at, project in @projects {
+      @minimums[at] == if is_same_name(project.name, name) { minimum } else { (old @minimums)[at] }
+    }
+  }
+
+  claim if fails { identical(self, old self) }
+
+  project = @project_by_key.get(key_for(name)) else fail Refusal.unknown_project(name)
+  capacity = @projects[project].capacity
+  if not 1 <= minimum <= capacity { fail BadMinimum { capacity } }
+  @minimums[project] = minimum
 }
 
 // `choices` names projects that were already added, with the favorite first. It may leave some out.
@@ -112,6 +155,7 @@ pub fn Roster.add_student(edit self, name: Str, choices: [Text]) fails Refusal {
       and added.name == unicode.trim(name)
       and spells_out(added.ranking, choices, @projects)
       and @projects == old @projects
+      and @minimums == old @minimums
   }
 
   claim if fails { identical(self, old self) }
@@ -130,6 +174,18 @@ pub fn Roster.add_student(edit self, name: Str, choices: [Text]) fails Refusal {
 
   @student_keys.add(key)
   @students.push(Student { name: unicode.trim(name), ranking })
+}
+
+// Returns how many students list each project, at any rank.
+pub fn Roster.listings(self) -> List<Size> {
+  claim result.size == @projects.size
+
+  var counts = List<Size>.filled(@projects.size, 0)
+  for student in @students {
+    for project in student.ranking { counts[project] += 1 }
+  }
+
+  counts
 }
 
 fn key_for(name: Str) -> Text {

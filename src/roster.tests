@@ -106,3 +106,12 @@ test "a student whose ranking was refused can try again" {
   roster.add_student("Ann", ["Chat"])
   expect roster.students == [Student { name: "Ann", ranking: [0] }]
 }
+
+test "a minimum is from 1 to the capacity of a project that was added" {
+  var roster = two_projects()
+  roster.set_minimum(" chat", 2)
+  expect roster.set_minimum("Chat", each(-1, 0, 3)) fails BadMinimum { capacity: 2 }
+  expect roster.set_minimum("Café", 1) fails BadMinimum { capacity: 0 }
+  expect roster.set_minimum("Chta", 1) fails Refusal.unknown_project("Chta")
+  expect roster.minimums == [2, 1]
+}

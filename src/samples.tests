@@ -32,6 +32,14 @@ pub fn small_class(seed: Int) -> Roster {
   roster_of(capacities, rankings)
 }
 
+pub fn with_minimums(take roster: Roster, minimums: [Int]) -> Roster {
+  for project, minimum in minimums {
+    if minimum > 1 { roster.set_minimum("p{project}", minimum) }
+  }
+
+  roster
+}
+
 // A class whose projects run out at so many different times that its chances outgrow 64 bits.
 pub fn crowded_class() -> Roster {
   var rng = random.new(1), capacities = List<Int>(), rankings = List<List<Int>>()

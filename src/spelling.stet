@@ -18,3 +18,6 @@ pub fn key(name: Str) -> Text {
   folded = unicode.name_key(visible_part(unicode.trim(name)))
   unicode.words(folded).join(" ")
 }
+
+// Names sort by the code points of this. A key is in lower case already, except in Cherokee.
+pub fn sort_key(name: Str) -> Text { unicode.lower(key(name)) }

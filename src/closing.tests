@@ -1,0 +1,61 @@
+import ./samples { roster_of, with_minimums }
+
+fn closed_names(roster: Roster) -> List<Text> {
+  var names = List<Text>()
+  for project, is_closed in settle(roster).is_closed {
+    if is_closed { names.push(roster.projects[project].name) }
+  }
+
+  names
+}
+
+fn closed(capacities: [Int], minimums: [Int], rankings: [List<Int>]) -> List<Text> {
+  closed_names(with_minimums(roster_of(capacities, rankings), minimums))
+}
+
+test "a project stays open if its average is exactly its minimum, and not if it's just below" {
+  expect closed([2, 3], [1, 2], [[0, 1], [0, 1], [0, 1], [0, 1]]).is_empty()
+  expect closed([2, 3], [1, 2], [[0, 1], [0, 1], [0, 1], [0], [1]]).is_empty()
+  expect closed([2, 3], [1, 2], [[0, 1], [0, 1], [0], [1]]) == ["p1"]
+}
+
+test "a project that nobody lists closes only if its minimum is 2 or more" {
+  expect closed([0, 2, 2, Int.max_value()], [1, 1, 2, Int.max_value()], []) == ["p2", "p3"]
+}
+
+test "the project that the fewest list closes first, even if its average is larger" {
+  expect closed([3, 3], [3, 3], [[0, 1], [0, 1], [1]]) == ["p0"]
+}
+
+test "a listing counts though the student would never get that far" {
+  expect closed([2, 2, 1], [2, 2, 1], [[0, 1], [1, 0], [2, 1]]) == ["p0"]
+}
+
+test "if as many list each, the one with the smaller average closes" {
+  expect closed([3, 3], [3, 3], [[1, 0], [1, 0], [0, 1]]) == ["p0"]
+}
+
+test "on a full tie the name that sorts last closes, whichever row it's in" {
+  (first, last) = each(
+    ("maps", "Quiz"),
+    ("Map", "maps"),
+    ("_", "A"),
+    ("p10", "p9"),
+    ("a\u{a0}b", "a  c"),
+    ("a z", "ab"),
+    ("\u{200b}a", "b"),
+    ("z", "e\u{301}"),
+    ("ß", "st"),
+    ("山", "\u{13a0}"),
+    ("\u{ff41}", "\u{1f600}"),
+  )
+  var roster = Roster.new()
+  for name in if each(true, false) { [first, last] } else { [last, first] } {
+    roster.add_project(name, 2)
+    roster.set_minimum(name, 2)
+  }
+
+  roster.add_student("Ann", [first, last])
+  roster.add_student("Bo", [last, first])
+  expect closed_names(roster) == [last]
+}
