@@ -39,7 +39,7 @@ test "a caller can give a minimum, and ask what closed and how large each team i
   class.set_minimum("Game", 2)
   class.add_student("Ann", ["Game", "Chat"])
   published = Odds(class)
-  expect published.is_closed(1) and not published.is_closed(0)
+  expect published.closed_projects() == [1]
   expect published.team_sizes(0) == Sizes { smallest: 1, largest: 1 }
   expect published.team_sizes(1) == Sizes { smallest: 0, largest: 0 }
   expect published.roster.projects[1].capacity == 3

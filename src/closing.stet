@@ -37,11 +37,21 @@ pub fn settle(roster: Roster) -> Plan {
 
   listings = roster.listings()
   var plan = Plan.new(roster, List.filled(roster.projects.size, false))
+  var closed = List<Size>()
   while plan.next_to_close(roster, listings) is some(project) {
     invariant plan.follows_method(roster)
     decreases plan.is_closed.count(is_closed => not is_closed)
 
     plan = plan.changed(roster, project, is_closed: true)
+    closed.push(project)
+  }
+
+  // One pass is enough, as reopening a project never raises another's average.
+  for project in reverse closed {
+    invariant plan.follows_method(roster) and not plan.leaves_short(roster)
+
+    reopened = plan.changed(roster, project, is_closed: false)
+    if reopened.next_to_close(roster, listings) is none { plan = reopened }
   }
 
   plan

@@ -59,3 +59,13 @@ test "on a full tie the name that sorts last closes, whichever row it's in" {
   roster.add_student("Bo", [last, first])
   expect closed_names(roster) == [last]
 }
+
+test "a project reopens if a later closing has sent it enough students" {
+  // p0 closes first, as fewer list it. p1 is short even so, and its students then fill p0.
+  expect closed([2, 4], [2, 4], [[1, 0], [1, 0], [1]]) == ["p1"]
+}
+
+test "the last to close is the first to be reopened" {
+  // p1, p0 and p2 close in that order. Either of the first two could then reopen, but not both.
+  expect closed([2, 2, 4], [2, 2, 4], [[2, 1, 0], [2, 1, 0], [2]]) == ["p1", "p2"]
+}

@@ -1,7 +1,7 @@
 import codec
 import sha256
 import ./odds { Sizes }
-import ./samples { crowded_class, roster_of, small_class }
+import ./samples { class_with_minimums, closed_by_hand, crowded_class, roster_of, small_class }
 
 // Counts up the spec's promises from the assignments themselves.
 fn check_promises(roster: Roster) {
@@ -84,6 +84,29 @@ test "the odds tell the smallest and largest size that a draw can give" (seed: I
 }
 
 test "the sizes are right when the tickets outgrow 64 bits" { check_sizes(crowded_class()) }
+
+test "no draw gives a team that's below its minimum, or a closed project anyone" (seed: Int) {
+  roster = class_with_minimums(seed)
+  check_promises(roster)
+  check_sizes(roster)
+
+  lottery = Lottery(Odds(roster))
+  for project, minimum in roster.minimums {
+    sizes = sizes_drawn(lottery, project)
+    if lottery.odds.closed_projects().has(project) {
+      expect sizes.largest == 0
+    } else if minimum > 1 {
+      expect sizes.smallest >= minimum
+    }
+  }
+}
+
+test "closing a project gives the same lottery as giving it no places" (seed: Int) {
+  roster = class_with_minimums(seed)
+  lottery = Lottery(Odds(roster))
+  by_hand = closed_by_hand(roster, lottery.odds.closed_projects())
+  expect lottery.assignments == Lottery(Odds(by_hand)).assignments
+}
 
 // A digest of which tickets give which places. With the seed, that's all that decides a draw.
 fn fingerprint(classes: [Roster]) -> Text {

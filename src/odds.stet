@@ -45,11 +45,17 @@ pub fn Odds.new(take roster: Roster) -> Odds {
   Odds { roster, plan }
 }
 
-// Tells whether the project was closed because it couldn't reach its minimum.
-pub fn Odds.is_closed(self, project: Size) -> Bool {
-  require project < @roster.projects.size
+// Returns the projects that closed for want of a team, in the order that they were added.
+pub fn Odds.closed_projects(self) -> List<Size> {
+  claim every project in result { project < @roster.projects.size }
+  claim every project, is_closed in @plan.is_closed { result.has(project) == is_closed }
 
-  @plan.is_closed[project]
+  var closed = List<Size>()
+  for project, is_closed in @plan.is_closed {
+    if is_closed { closed.push(project) }
+  }
+
+  closed
 }
 
 pub fn Odds.total_tickets(self) -> Nat {

@@ -1,4 +1,4 @@
-import ./samples { crowded_class, roster_of, small_class }
+import ./samples { class_with_minimums, closed_by_hand, crowded_class, roster_of, small_class }
 
 // Returns a line for each student, with their chance of each project and then of no place.
 fn chances(capacities: [Int], rankings: [List<Int>]) -> List<Text> {
@@ -86,5 +86,54 @@ test "chances stay exact beyond 64 bits" {
     var given = Nat.zero()
     for student in 0..odds.roster.students.size { given = given.add(odds.tickets(student, at)) }
     expect "{Fraction(given, odds.total_tickets())}" == "{project.capacity}"
+  }
+}
+
+// Returns each short project and its average, when these projects are closed.
+fn short_projects(roster: Roster, closed: [Size]) -> List<(Size, Ratio)> {
+  shares = model(closed_by_hand(roster, closed))
+  var short = List<(Size, Ratio)>()
+  for project, minimum in roster.minimums {
+    var average = ratio(0, 1)
+    for row in shares { average = average.plus(row[project]) }
+    is_below = average.top < minimum * average.bottom
+    if not closed.has(project) and minimum >= 2 and is_below { short.push((project, average)) }
+  }
+
+  short
+}
+
+// The closing rule as README.md words it. A sample's names sort in the order of its projects.
+fn closing_model(roster: Roster) -> List<Size> {
+  var closed = List<Size>()
+  loop {
+    var short = short_projects(roster, closed).reversed()
+    if short.is_empty() { break }
+
+    // The sorts are stable, so the last of them counts the most.
+    short.sort_with((one, other) => one.1.less(other.1).top < 0)
+    short.sort_by(((project, _)) => roster.students.count(each => each.ranking.has(project)))
+    closed.push(short[0].0)
+  }
+
+  for project in closed.reversed() {
+    others = closed.filter(each => each != project)
+    if short_projects(roster, others).is_empty() { closed = others }
+  }
+
+  closed.sorted()
+}
+
+test "what closes matches a plain model of the rule" (seed: Int) {
+  roster = class_with_minimums(seed)
+  expect Odds(roster).closed_projects() == closing_model(roster)
+}
+
+test "no project is left short, and none stays closed that could reopen alone" (seed: Int) {
+  roster = class_with_minimums(seed)
+  closed = Odds(roster).closed_projects()
+  expect short_projects(roster, closed).is_empty()
+  for project in closed {
+    expect not short_projects(roster, closed.filter(each => each != project)).is_empty()
   }
 }

@@ -40,6 +40,33 @@ pub fn with_minimums(take roster: Roster, minimums: [Int]) -> Roster {
   roster
 }
 
+// A small class whose minimums are hard to reach, so that projects close, tie and reopen.
+pub fn class_with_minimums(seed: Int) -> Roster {
+  var rng = random.new(seed), capacities = List<Int>(), minimums = List<Int>()
+  for _ in 0..rng.between(2, 7) {
+    capacity = rng.below(6)
+    capacities.push(capacity)
+    minimums.push(max(capacity - rng.below(3), 1))
+  }
+
+  var rankings = List<List<Int>>()
+  for _ in 0..rng.below(13) {
+    length = rng.between(1, capacities.size)
+    rankings.push(rng.sample(List.filled_by(capacities.size, project => Int(project)), length))
+  }
+
+  with_minimums(roster_of(capacities, rankings), minimums)
+}
+
+// The same sample with no minimums, and with a capacity of 0 for the closed projects.
+pub fn closed_by_hand(roster: Roster, closed: [Size]) -> Roster {
+  capacities = List.filled_by(roster.projects.size, at => {
+    if closed.has(at) { 0 } else { Int(roster.projects[at].capacity) }
+  })
+
+  roster_of(capacities, roster.students.map(student => student.ranking.map(at => Int(at))))
+}
+
 // A class whose projects run out at so many different times that its chances outgrow 64 bits.
 pub fn crowded_class() -> Roster {
   var rng = random.new(1), capacities = List<Int>(), rankings = List<List<Int>>()
