@@ -1,10 +1,11 @@
 // Reads a class from CSV. Each row is one of these, and they may come in any order:
 //
 //     project,NAME,CAPACITY
+//     project,NAME,CAPACITY,MINIMUM
 //     student,NAME,FIRST CHOICE,SECOND CHOICE,...
 import csv
 import unicode
-import ./roster { Capacity, Refusal, Roster }
+import ./roster { BadMinimum, Capacity, Refusal, Roster }
 import ./spelling { visible_part }
 
 pub data Mistake { line: Size, problem: Problem }
@@ -14,6 +15,7 @@ pub type Problem =
   | unknown_row
   | bad_project_row
   | bad_capacity(Text)
+  | bad_minimum(Text, BadMinimum)
   | refused(Refusal)
 
 pub Mistake is Shown {
@@ -21,8 +23,9 @@ pub Mistake is Shown {
     reason: Text = match @problem {
       :bad_csv(kind) => "{kind.message()}"
       :unknown_row => "a row must start with \"project,\" or \"student,\""
-      :bad_project_row => "expected project,NAME,CAPACITY"
+      :bad_project_row => "expected project,NAME,CAPACITY or project,NAME,CAPACITY,MINIMUM"
       :bad_capacity(cell) => "\"{cell}\" isn't a whole number of places from 0 to {Int.max_value()}"
+      :bad_minimum(cell, reason) => "{reason}, and \"{cell}\" isn't"
       :refused(refusal) => refusal.text()
     }
 
@@ -67,9 +70,21 @@ fn next_row(edit reader: csv.Reader) -> Bool {
 }
 
 fn add_project(edit class: Roster, name: Str, details: [Text]) {
-  [cell] = details else fail Problem.bad_project_row
+  if details.size > 2 { fail Problem.bad_project_row }
+  [cell, ..] = details else fail Problem.bad_project_row
   capacity = parse_capacity(cell) else fail Problem.bad_capacity(cell)
   class.add_project(name, capacity) catch refusal { fail Problem.refused(refusal) }
+  if details.get(1) is some(minimum) { set_minimum(edit class, name, capacity, minimum) }
+}
+
+fn set_minimum(edit class: Roster, name: Str, capacity: Capacity, cell: Str) {
+  minimum = visible_part(cell).to_int() else fail Problem.bad_minimum(cell, BadMinimum { capacity })
+  class.set_minimum(name, minimum) catch failure {
+    match failure {
+      BadMinimum(reason) => fail Problem.bad_minimum(cell, reason)
+      Refusal(refusal) => fail Problem.refused(refusal)
+    }
+  }
 }
 
 fn parse_capacity(cell: Str) -> Capacity? { Capacity.of(try visible_part(cell).to_int()) }

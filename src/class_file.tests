@@ -2,7 +2,7 @@ import random
 import ./lottery { Lottery }
 import ./odds { Odds }
 import ./roster { Project, Student }
-import ./samples { Gap, crowded_class, invisible_char, small_class }
+import ./samples { Gap, class_with_minimums, crowded_class, invisible_char, small_class }
 
 test "a spreadsheet's export is read, with its padding, quotes and byte-order mark" {
   rows: List<Text> = [
@@ -33,8 +33,11 @@ fn complaint(second_line: Str) -> Text {
 test "a mistake is explained, with its line" {
   expect complaint("mentor,Ann") == `line 2: a row must start with "project," or "student,"`
   expect complaint("student;Ann") == `line 2: a row must start with "project," or "student,"`
-  expect complaint("project,Maps") == "line 2: expected project,NAME,CAPACITY"
-  expect complaint("project,Maps,1,000") == "line 2: expected project,NAME,CAPACITY"
+  shapes = "project,NAME,CAPACITY or project,NAME,CAPACITY,MINIMUM"
+  expect complaint("project,Maps") == "line 2: expected {shapes}"
+  expect complaint("project,Maps,3,2,1") == "line 2: expected {shapes}"
+  expect complaint("project,Maps,1,000")
+    == `line 2: a minimum must be a whole number from 1 to the capacity of 1, and "000" isn't`
   expect complaint("project,Maps,two")
     == `line 2: "two" isn't a whole number of places from 0 to 9223372036854775807`
   expect complaint("project,chat,1") == `line 2: there's already a project called "chat"`
@@ -50,6 +53,17 @@ test "a capacity is a whole number that isn't negative" {
   expect parse("project,Chat,{cell}") fails Mistake { line: 1, problem: :bad_capacity(_) }
 }
 
+test "a project's row may end with a minimum, and blank cells are skipped" {
+  class = parse("project,A,3,3\nproject,B,,4, , 2 ,\nproject,C,2,1\nproject,D,,3\nproject,E,0,")
+  expect class.projects.map(project => project.capacity) == [3, 4, 2, 3, 0]
+  expect class.minimums == [3, 2, 1, 1, 1]
+}
+
+test "a minimum is a whole number from 1 to the capacity" {
+  cells = each("3,0", "3,-1", "3,4", "3,1.5", "3,two", "3,9223372036854775808", "0,1")
+  expect parse("project,Chat,{cells}") fails Mistake { line: 1, problem: :bad_minimum(_, _) }
+}
+
 test "a damaged file is read or refused, and never panics" (position: u8, byte: u8) {
   var input = copy "project,a,1\nproject,\"b\",2\nstudent,c,b,a\n".bytes
   input[Int(position) % input.size] = byte
@@ -58,7 +72,8 @@ test "a damaged file is read or refused, and never panics" (position: u8, byte: 
 
 fn outcome(file: Str) -> Text {
   class = parse(file) catch mistake { return "refused at line {mistake.line}" }
-  "{class.projects.map(each => each.capacity)} {class.students.map(each => each.ranking)}"
+  capacities = class.projects.map(each => each.capacity)
+  "{capacities} {class.minimums} {class.students.map(each => each.ranking)}"
 }
 
 test "a file means what it looks like, wherever it has an invisible character" (
@@ -75,6 +90,7 @@ test "a file means what it looks like, wherever it has an invisible character" (
     "student,Bo,Chat,Chat",
     "project, Chat ,1",
     "project,,1",
+    "project,Quiz,12, 10 ,",
   ]
   for last_row in last_rows {
     file = "project,Chat,1\nproject,Maps, 12 ,\nstudent,Ann,Chat\n{last_row}"
@@ -86,6 +102,10 @@ test "a file means what it looks like, wherever it has an invisible character" (
 
 fn rows_of(class: Roster) -> List<Text> {
   var rows = class.projects.map(project => "project,{project.name},{project.capacity}")
+  for at, minimum in class.minimums {
+    if minimum > 1 { rows[at].add(",{minimum}") }
+  }
+
   for student in class.students {
     choices = student.ranking.map(project => ",{class.projects[project].name}")
     rows.push("student,{student.name}{choices.join("")}")
@@ -123,10 +143,10 @@ test "the gaps in a class's names never change its lottery" (seed: Int, gaps: [G
   expect Lottery(Odds(parse(file))).assignments == Lottery(Odds(class)).assignments
 }
 
-// Returns each student's chance of each project and of no place, in the order of their names.
+// Returns each student's chance of each project and of no place, and what closed, in name order.
 fn chances_by_name(class: Roster) -> List<Text> {
   odds = Odds(class)
-  var lines = List<Text>()
+  var lines = odds.closed_projects().map(project => "closed {class.projects[project].name}")
   for at, student in class.students {
     lines.push("{student.name} no place {odds.chance_of_no_place(at)}")
     for place, project in class.projects {
@@ -145,6 +165,10 @@ fn check_shuffled(class: Roster, seed: Int) {
 
 test "the order of the rows never changes the odds" (class_seed: Int, order_seed: Int) {
   check_shuffled(small_class(class_seed), order_seed)
+}
+
+test "the order of the rows never changes what closes" (class_seed: Int, order_seed: Int) {
+  check_shuffled(class_with_minimums(class_seed), order_seed)
 }
 
 test "the order of the rows doesn't change a large class's odds" {

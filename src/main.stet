@@ -9,8 +9,8 @@ import ./lottery { Lottery }
 import ./odds { Odds }
 import ./report
 
-// Shares out project places fairly. FILE is a CSV file whose rows are project,NAME,CAPACITY or
-// student,NAME,FIRST CHOICE,SECOND CHOICE and so on.
+// Shares out project places fairly. FILE is a CSV file whose rows are
+// project,NAME,CAPACITY[,MINIMUM] or student,NAME,FIRST CHOICE,SECOND CHOICE and so on.
 type Command =
   | odds(file: cli.File)               // show each student's exact chances
   | lottery(file: cli.File)            // list every assignment that can be drawn

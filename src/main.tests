@@ -247,3 +247,102 @@ test "names that only look alike are different students" with scenarios {
     """
   check_command("odds", ["project,Game,4"] + students, CommandResult { stdout: expected })
 }
+
+const class_that_loses_game: List<Text> = [
+  "project,Chat app,2",
+  "project,Game,4,3",
+  "project,Maps,4,3",
+  "student,Ann,Chat app,Game",
+  "student,Bo,Chat app,Game",
+  "student,Cy,Chat app,Maps",
+  "student,Dee,Game,Maps",
+  "student,Eli,Maps,Game",
+  "student,Fay,Maps",
+]
+
+test "draw begins with what closed, which stays in each student's list" with scenarios {
+  expected = """
+    Closed: Game
+
+    Seed        7
+    Ticket      0
+    Assignment  1 of 3
+
+    Student  Place     Choice      Chance  Exactly
+    Ann      Chat app  Chat app     66.7%  2/3
+                       Game          0.0%  0
+                       (no place)   33.3%  1/3
+    Bo       Chat app  Chat app     66.7%  2/3
+                       Game          0.0%  0
+                       (no place)   33.3%  1/3
+    Cy       Maps      Chat app     66.7%  2/3
+                       Maps         33.3%  1/3
+    Dee      Maps      Game          0.0%  0
+                       Maps        100.0%  1
+    Eli      Maps      Maps        100.0%  1
+                       Game          0.0%  0
+    Fay      Maps      Maps        100.0%  1
+
+    """
+  check_command("draw --seed 7", class_that_loses_game, CommandResult { stdout: expected })
+}
+
+test "odds begins with what closed" with scenarios {
+  rows: List<Text> = [
+    "project,Game,3,3",
+    "project,Maps,3,3",
+    "project,Weather,1",
+    "student,Ann,Game,Maps",
+    "student,Bo,Game,Maps",
+    "student,Cy,Maps,Game",
+    "student,Dee,Weather,Maps",
+  ]
+  expected = """
+    Closed: Game
+
+    Student  Choice   Chance  Exactly
+    Ann      Game       0.0%  0
+             Maps     100.0%  1
+    Bo       Game       0.0%  0
+             Maps     100.0%  1
+    Cy       Maps     100.0%  1
+             Game       0.0%  0
+    Dee      Weather  100.0%  1
+             Maps       0.0%  0
+
+    """
+  check_command("odds", rows, CommandResult { stdout: expected })
+}
+
+test "lottery begins with what closed, in the file's order" with scenarios {
+  rows: List<Text> = [
+    "project,Weather,3,2",
+    "project,Quiz,2,2",
+    "project,maps,2,2",
+    "student,Ann,Quiz,maps",
+    "student,Bo,maps,Quiz",
+  ]
+  expected = """
+    Closed: Weather; Quiz
+
+    Assignment 1: chance 1, tickets 0 to 0
+      maps  Ann; Bo
+
+    """
+  check_command("lottery", rows, CommandResult { stdout: expected })
+}
+
+test "every command refuses a minimum that isn't from 1 to the capacity" with scenarios {
+  command = each("odds", "lottery", "draw --seed 1")
+  rule = "a minimum must be a whole number from 1 to the capacity"
+  check_command(
+    command,
+    ["project,Game,4,4", "project,Maps,3,4", "student,Ann,Game"],
+    refusal("line 2: {rule} of 3, and \"4\" isn't"),
+  )
+  check_command(
+    command,
+    ["project,Maps,1,000", "student,Ann,Maps"],
+    refusal("line 1: {rule} of 1, and \"000\" isn't"),
+  )
+}

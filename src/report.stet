@@ -15,13 +15,13 @@ pub fn of_odds(odds: Odds) -> Text {
     rows.append(chance_rows(odds, at, [quoting.name(student.name)]))
   }
 
-  unicode.format_table(rows, [:left, :left, :right])
+  closed_line(odds) + unicode.format_table(rows, [:left, :left, :right])
 }
 
 // Lists every assignment that can be drawn, with its chance, its tickets and its teams.
 pub fn of_lottery(lottery: Lottery) -> Text {
   names = lottery.odds.roster.students.map(student => quoting.name(student.name))
-  var text = "", first_ticket = big.Integer.from_int(0)
+  var text = closed_line(lottery.odds), first_ticket = big.Integer.from_int(0)
   for at, assignment in lottery.assignments {
     next_ticket = first_ticket.add(assignment.tickets.to_integer())
     if at > 0 { text.add("\n") }
@@ -49,7 +49,17 @@ pub fn of_draw(lottery: Lottery, seed: Str) -> Text {
     ["Ticket", "{drawn.ticket}"],
     ["Assignment", "{drawn.assignment + 1} of {lottery.assignments.size}"],
   ]
-  "{unicode.format_table(summary, [])}\n{unicode.format_table(rows, [:left, :left, :left, :right])}"
+  heading = closed_line(lottery.odds) + unicode.format_table(summary, [])
+  "{heading}\n{unicode.format_table(rows, [:left, :left, :left, :right])}"
+}
+
+// Returns a line that names the closed projects and a blank one, or nothing if none closed.
+fn closed_line(odds: Odds) -> Text {
+  names = odds.closed_projects().map(project => place_name(odds.roster, project))
+  if names.is_empty() { return "" }
+
+  // A table leaves out a name's direction marks, which could reorder the line.
+  unicode.format_table([["Closed: {names.join("; ")}"]], []) + "\n"
 }
 
 // Leaves out the projects that nobody gets. Names are joined by semicolons, as some have commas.

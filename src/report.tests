@@ -1,5 +1,5 @@
 import json
-import ./samples { AwkwardText, roster_of, spell }
+import ./samples { AwkwardText, class_with_minimums, closed_by_hand, roster_of, spell }
 
 // What someone would type after reading the text. They can't see invisible characters, count
 // spaces or tell one kind of space from another.
@@ -70,4 +70,28 @@ test "whoever reads a report finds each name as it was given" (pieces: AwkwardTe
 test "an ordinary name isn't quoted" {
   name = each("Lee, Ann", `Bob "Bo" O'Neil (TA)`, "山田\u{3000}太郎", "علی\u{200c}رضا")
   expect of_lottery(lottery_for("Chat", [name])).lines()[1] == "  Chat  {name}"
+}
+
+test "a closed project's name is shown as it is in the odds" (pieces: AwkwardText) {
+  name = spell(pieces)
+  if as_seen(name).is_empty() { return }
+
+  var roster = Roster.new()
+  roster.add_project(name, 2)
+  roster.set_minimum(name, 2)
+  roster.add_student("Ann", [name])
+  lines = of_odds(Odds(roster)).lines()
+  shown = lines[0].strip_prefix("Closed: ") else panic("it closed")
+  expect lines[1].is_empty() and lines[3].starts_with("Ann      {shown}  ")
+}
+
+test "after the closed projects comes what a capacity of 0 would give" (seed: Int) {
+  lottery = Lottery(Odds(class_with_minimums(seed)))
+  closed = lottery.odds.closed_projects()
+  by_hand = Lottery(Odds(closed_by_hand(lottery.odds.roster, closed)))
+  names = closed.map(project => "p{project}")
+  start: Text = if names.is_empty() { "" } else { "Closed: {names.join("; ")}\n\n" }
+  expect of_odds(lottery.odds) == start + of_odds(by_hand.odds)
+  expect of_lottery(lottery) == start + of_lottery(by_hand)
+  expect of_draw(lottery, "7") == start + of_draw(by_hand, "7")
 }

@@ -90,7 +90,7 @@ pub data BadMinimum { capacity: Capacity }
 
 pub BadMinimum is Shown {
   fn text(self) -> Text {
-    "a minimum must be a whole number from 1 to the capacity, {@capacity}"
+    "a minimum must be a whole number from 1 to the capacity of {@capacity}"
   }
 }
 
