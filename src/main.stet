@@ -12,6 +12,7 @@ import ./report
 // Shares out project places fairly. FILE is a CSV file whose rows are
 // project,NAME,CAPACITY[,MINIMUM] or student,NAME,FIRST CHOICE,SECOND CHOICE and so on.
 type Command =
+  | projects(file: cli.File)           // show what closes, and each team's size
   | odds(file: cli.File)               // show each student's exact chances
   | lottery(file: cli.File)            // list every assignment that can be drawn
   | draw(file: cli.File, DrawOptions)  // draw one by --seed TEXT, and show odds and places
@@ -33,6 +34,7 @@ fn read_odds(file: cli.File) -> Odds { Odds(class_file.parse(io.read_text(file.p
 
 fn run(command: Command) -> Text {
   match command {
+    :projects(file) => report.of_projects(read_odds(file))
     :odds(file) => report.of_odds(read_odds(file))
     :lottery(file) => report.of_lottery(Lottery(read_odds(file)))
     :draw(file, options) => report.of_draw(Lottery(read_odds(file)), options.seed)

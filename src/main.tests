@@ -111,7 +111,7 @@ test "there's no draw without a seed" with scenarios {
 }
 
 test "every command takes an empty class, and lets no name control the terminal" with scenarios {
-  command = each("odds", "lottery", "draw --seed 1")
+  command = each("projects", "odds", "lottery", "draw --seed 1")
   contents = each("", "project,A\u{1b}[2J,1\nstudent,B\u{1b}[2J,A\u{1b}[2J")
   with_tool(() => {
     write_file("odd.csv", contents)
@@ -333,7 +333,7 @@ test "lottery begins with what closed, in the file's order" with scenarios {
 }
 
 test "every command refuses a minimum that isn't from 1 to the capacity" with scenarios {
-  command = each("odds", "lottery", "draw --seed 1")
+  command = each("projects", "odds", "lottery", "draw --seed 1")
   rule = "a minimum must be a whole number from 1 to the capacity"
   check_command(
     command,
@@ -345,4 +345,69 @@ test "every command refuses a minimum that isn't from 1 to the capacity" with sc
     ["project,Maps,1,000", "student,Ann,Maps"],
     refusal("line 1: {rule} of 1, and \"000\" isn't"),
   )
+}
+
+test "projects shows each team's sizes, and what closed" with scenarios {
+  expected = """
+    Project     Listed  Minimum  Places  Team
+    Chat app    3       -        2       2
+    Game        4       3        4       closed
+    Maps        4       3        4       3 or 4
+    (no place)                           0 or 1
+
+    """
+  check_command("projects", class_that_loses_game, CommandResult { stdout: expected })
+}
+
+test "projects shows a project that reopened" with scenarios {
+  rows: List<Text> = [
+    "project,Quiz,3,2",
+    "project,Robot,5,4",
+    "student,Ann,Quiz",
+    "student,Bo,Robot,Quiz",
+    "student,Cy,Robot",
+    "student,Dee,Robot",
+  ]
+  expected = """
+    Project     Listed  Minimum  Places  Team
+    Quiz        2       2        3       2
+    Robot       3       4        5       closed
+    (no place)                           2
+
+    """
+  check_command("projects", rows, CommandResult { stdout: expected })
+}
+
+test "projects shows a minimum of 1 as none" with scenarios {
+  rows: List<Text> = [
+    "project,Chat app,2,1",
+    "project,Game,3,2",
+    "project,Weather,3,2",
+    "project,Maps,2,1",
+    "student,Ann,Chat app,Game",
+    "student,Bo,Chat app,Weather",
+    "student,Cy,Chat app,Weather",
+    "student,Dee,Chat app,Maps",
+    "student,Eli,Game",
+    "student,Fay,Weather",
+  ]
+  expected = """
+    Project     Listed  Minimum  Places  Team
+    Chat app    4       -        2       2
+    Game        2       2        3       closed
+    Weather     3       2        3       2
+    Maps        1       -        2       0 or 1
+    (no place)                           1 or 2
+
+    """
+  check_command("projects", rows, CommandResult { stdout: expected })
+}
+
+test "projects always ends with the students who get no place" with scenarios {
+  expected = """
+    Project     Listed  Minimum  Places  Team
+    (no place)                           0
+
+    """
+  check_command("projects", [], CommandResult { stdout: expected })
 }

@@ -4,9 +4,25 @@ import unicode
 import ./draw { Draw }
 import ./fraction { Fraction }
 import ./lottery { Lottery }
-import ./odds { Odds }
+import ./odds { Odds, Sizes }
 import ./quoting
 import ./roster { Roster }
+
+// Lists each project with the sizes that its team can have, and then the students with no place.
+pub fn of_projects(odds: Odds) -> Text {
+  roster = odds.roster
+  listings = roster.listings()
+  closed = odds.closed_projects()
+  var rows: List<List<Text>> = [["Project", "Listed", "Minimum", "Places", "Team"]]
+  for at, project in roster.projects {
+    minimum: Text = if roster.minimums[at] == 1 { "-" } else { "{roster.minimums[at]}" }
+    team: Text = if closed.has(at) { "closed" } else { sizes_text(odds.team_sizes(at)) }
+    rows.push([place_name(roster, at), "{listings[at]}", minimum, "{project.capacity}", team])
+  }
+
+  rows.push([place_name(roster, none), "", "", "", sizes_text(odds.unplaced_sizes())])
+  unicode.format_table(rows, [])
+}
 
 // Lists each student's chance of each of their choices.
 pub fn of_odds(odds: Odds) -> Text {
@@ -60,6 +76,11 @@ fn closed_line(odds: Odds) -> Text {
 
   // A table leaves out a name's direction marks, which could reorder the line.
   unicode.format_table([["Closed: {names.join("; ")}"]], []) + "\n"
+}
+
+fn sizes_text(sizes: Sizes) -> Text {
+  Sizes { smallest, largest } = sizes
+  if smallest == largest { "{smallest}" } else { "{smallest} or {largest}" }
 }
 
 // Leaves out the projects that nobody gets. Names are joined by semicolons, as some have commas.

@@ -65,6 +65,7 @@ test "whoever reads a report finds each name as it was given" (pieces: AwkwardTe
   project = lottery_for(name, ["Ann"])
   expect names_between(of_odds(project.odds), "Ann ", " 100.0% 1") == expected
   expect names_between(of_lottery(project), "", " Ann") == expected
+  expect names_between(of_projects(project.odds), "", " 1 - 1 1") == expected
 }
 
 test "an ordinary name isn't quoted" {
