@@ -7,6 +7,7 @@ import os
 import random
 import re
 import subprocess
+import time
 from collections import Counter
 from fractions import Fraction
 
@@ -29,8 +30,9 @@ def run(*arguments):
     return subprocess.check_output([os.environ["PROGRAM"], *arguments, "class.csv"], text=True)
 
 
-def probabilistic_serial(capacities, rankings):
-    left, time_left, chances = dict(capacities), Fraction(1), Counter()
+def courses(capacities, rankings):
+    """Yields what each student is eating and for how long, each time that it changes."""
+    left, time_left = dict(capacities), Fraction(1)
     while time_left > 0:
         eating = {
             student: next((project for project in ranking if left[project] > 0), NO_PLACE)
@@ -38,11 +40,17 @@ def probabilistic_serial(capacities, rankings):
         }
         crowds = Counter(place for place in eating.values() if place != NO_PLACE)
         step = min([time_left] + [Fraction(left[project], n) for project, n in crowds.items()])
-        for pair in eating.items():
-            chances[pair] += step
+        yield eating, step
         for project, crowd in crowds.items():
             left[project] -= step * crowd
         time_left -= step
+
+
+def probabilistic_serial(capacities, rankings):
+    chances = Counter()
+    for eating, step in courses(capacities, rankings):
+        for pair in eating.items():
+            chances[pair] += step
     return dict(chances)
 
 
@@ -82,14 +90,18 @@ def fingerprint(value):
     return hashlib.sha256(json.dumps(value, sort_keys=True).encode()).hexdigest()[:32]
 
 
-def audit(capacities, rankings):
-    """Checks every promise, and returns each assignment's tickets and places."""
+def write_class(capacities, rankings, minimums):
     with open("class.csv", "w") as file:
         for project, capacity in capacities.items():
-            print("project", project, capacity, sep=",", file=file)
+            minimum = [minimums[project]] if project in minimums else []
+            print("project", project, capacity, *minimum, sep=",", file=file)
         for student, ranking in rankings.items():
             print("student", student, *ranking, sep=",", file=file)
 
+
+def audit(capacities, rankings):
+    """Checks every promise, and returns each assignment's tickets and places."""
+    write_class(capacities, rankings, {})
     published, _ = read_table(run("odds"))
     assert published == probabilistic_serial(capacities, rankings)
 
@@ -114,6 +126,75 @@ def audit(capacities, rankings):
     return [(first, end, dict(pairs)) for _, first, end, pairs in lottery]
 
 
+def without(closed, capacities):
+    return {project: 0 if project in closed else places for project, places in capacities.items()}
+
+
+def close_projects(capacities, rankings, minimums, listed):
+    """Follows README.md's rule, and returns the projects that stay closed and that reopen."""
+
+    def short(closed):
+        averages = Counter()
+        for eating, step in courses(without(closed, capacities), rankings):
+            for place, crowd in Counter(eating.values()).items():
+                averages[place] += crowd * step
+        return {
+            project: averages[project]
+            for project, minimum in minimums.items()
+            if project not in closed and minimum >= 2 and averages[project] < minimum
+        }
+
+    order = []
+    while averages := short(order):
+        last_name_first = sorted(averages, reverse=True)
+        order.append(min(last_name_first, key=lambda name: (listed[name], averages[name])))
+    closed = set(order)
+    for project in reversed(order):
+        if not short(closed - {project}):
+            closed.remove(project)
+    return closed, set(order) - closed
+
+
+def audit_minimums(capacities, rankings, minimums):
+    """Checks what closes and each team's sizes, and returns how many closed and reopened."""
+    listed = Counter(project for ranking in rankings.values() for project in ranking)
+    closed, reopened = close_projects(capacities, rankings, minimums, listed)
+    lottery = audit(without(closed, capacities), rankings)
+    commands = [["odds"], ["lottery"], ["draw", "--seed", SEED]]
+    by_hand = [run(*command) for command in commands]
+
+    write_class(capacities, rankings, minimums)
+    names = "; ".join(project for project in capacities if project in closed)
+    for command, rest in zip(commands, by_hand):
+        assert run(*command) == f"Closed: {names}\n\n{rest}"
+
+    started = time.monotonic()
+    shown = [re.split(" {2,}", line) for line in run("projects").splitlines()[1:]]
+    assert time.monotonic() - started < 5
+
+    teams = [Counter(places.values()) for _, _, places in lottery]
+    expected = []
+    for place in [*capacities, NO_PLACE]:
+        sizes = sorted({team[place] for team in teams})
+        minimum = minimums.get(place, 1)
+        assert sizes == [0] if place in closed else minimum == 1 or sizes[0] >= minimum
+        row = [place, "closed" if place in closed else " or ".join(map(str, sizes))]
+        if place != NO_PLACE:
+            row[1:1] = map(str, [listed[place], minimum if minimum > 1 else "-", capacities[place]])
+        expected.append(row)
+    assert shown == expected
+    return len(closed), len(reopened)
+
+
+def make_class_with_minimums():
+    """1,000 students rank 10 of 100 projects, which need about twice as many students."""
+    rng = random.Random(1)
+    capacities = {f"p{i}": rng.randint(10, 30) for i in range(100)}
+    minimums = {project: places - rng.randint(0, 4) for project, places in capacities.items()}
+    rankings = {f"s{student}": rng.sample(list(capacities), 10) for student in range(1000)}
+    return capacities, rankings, minimums
+
+
 # A published draw has to stay repeatable, so each class's lottery is pinned. If one changes, mend
 # the program and leave the digest alone.
 for students, projects, class_digest, lottery_digest in [
@@ -123,3 +204,5 @@ for students, projects, class_digest, lottery_digest in [
     sample = make_class(students, projects)
     assert fingerprint(sample) == class_digest, "this Python's random numbers make another class"
     assert fingerprint(audit(*sample)) == lottery_digest, f"the lottery for {students} has changed"
+
+assert audit_minimums(*make_class_with_minimums()) == (47, 1)
