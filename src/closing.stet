@@ -15,6 +15,11 @@ pub spec fn Plan.follows_method(self, roster: Roster) -> Bool {
 
 // A closed project has no places.
 pub spec fn places(roster: Roster, is_closed: [Bool]) -> [Capacity] {
+  claim result.size == roster.projects.size
+  claim every at, project in roster.projects {
+    result[at] == if is_closed.get(at) == true { 0 } else { project.capacity }
+  }
+
   range_list(0, roster.projects.size)
     .map(at => if is_closed.get(at) == true { 0 } else { roster.projects[at].capacity })
 }

@@ -126,6 +126,21 @@ pub proof fn sizes_are_as_told(lottery: Lottery, assignment: Size) {
   }
 }
 
+// A team that has anyone on it has its minimum, and a closed project has nobody.
+pub proof fn no_team_is_too_small(lottery: Lottery, assignment: Size, project: Size) {
+  require assignment < lottery.assignments.size, project < lottery.odds.roster.projects.size
+
+  spec team = headcount(lottery.assignments[assignment].places, project)
+  spec minimum = lottery.odds.roster.minimums[project]
+  claim if lottery.odds.closed_projects().has(project) {
+    team == 0
+  } else {
+    minimum == 1 or team >= minimum
+  }
+
+  lottery.odds.reaches_minimum(project)
+}
+
 // Returns a row for each student, with a column for each project, and a last one for no place.
 fn ticket_table(odds: Odds) -> List<List<Nat>> {
   claim result.size == odds.roster.students.size and tabulates(result, odds)

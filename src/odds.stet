@@ -115,13 +115,16 @@ pub spec fn Sizes.has(self, size: Int) -> Bool { size == @smallest or size == @l
 
 pub fn Odds.team_sizes(self, project: Size) -> Sizes {
   require project < @roster.projects.size
+  claim never panics except ["deep recursion"]
   claim result.surround(@owed_in_all(project), @total())
 
+  proof @owes_what_was_eaten(project)
   @sizes_for(@plan.timeline.eaten[project])
 }
 
 // Returns how many students a draw can leave without a place.
 pub fn Odds.unplaced_sizes(self) -> Sizes {
+  claim never panics except ["deep recursion"]
   claim result.surround(@unplaced_in_all(), @total())
 
   var tickets = Nat.zero()
@@ -136,9 +139,11 @@ pub fn Odds.unplaced_sizes(self) -> Sizes {
 
 fn Odds.sizes_for(self, tickets: Nat) -> Sizes {
   proved require tickets.value() <= @roster.students.size * @total()
+  claim never panics except ["deep recursion"]
   claim result.surround(tickets.value(), @total())
 
   average = tickets.div_rem(@plan.timeline.ticks) else panic("the total isn't zero")
+  prove average.quotient.value() <= @roster.students.size
   smallest = Size(average.quotient.to_u64() else panic("a team is no larger than the class"))
   Sizes { smallest, largest: if average.remainder.is_zero() { smallest } else { smallest + 1 } }
 }
@@ -172,4 +177,33 @@ pub spec fn Odds.owed_among(self, student: Int, wanted: [Size]) -> Int {
 pub proof fn Odds.fits_capacity(self, project: Int) {
   require 0 <= project < @roster.projects.size
   claim @owed_in_all(project) <= @roster.projects[project].capacity * @total()
+
+  @owes_what_was_eaten(project)
+}
+
+pub proof fn Odds.reaches_minimum(self, project: Size) {
+  require project < @roster.projects.size
+
+  spec minimum = @roster.minimums[project]
+  claim if @closed_projects().has(project) {
+    @owed_in_all(project) == 0
+  } else {
+    minimum == 1 or @owed_in_all(project) >= minimum * @total()
+  }
+
+  @owes_what_was_eaten(project)
+}
+
+proof fn Odds.owes_what_was_eaten(self, project: Int) {
+  require 0 <= project < @roster.projects.size
+
+  spec closes = @plan.timeline.closes
+  claim @owed_in_all(project) == eating.demand(@roster.students, closes, project)
+  claim @owed_in_all(project) <= @roster.students.size * @total()
+
+  prove every student in @roster.students {
+    eating.share(student.ranking, closes, project) <= @total()
+  } by {
+    eating.finishes_by(student.ranking, closes, @total())
+  }
 }

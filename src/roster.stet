@@ -23,6 +23,7 @@ pub type Roster {
   student_keys: Set<Text> = Set(),
 }
   claim every student in @students { ranks_only(student.ranking, @projects.size) }
+  claim every student in @students { has_no_repeat(student.ranking) }
   claim @minimums.size == @projects.size
   claim every at, minimum in @minimums { minimum == 1 or minimum <= @projects[at].capacity }
   // The two indexes hold the names that are in the lists, and no others.
@@ -37,6 +38,14 @@ pub type Roster {
 
 pub spec fn ranks_only(ranking: [Size], project_count: Int) -> Bool {
   every project in ranking { project < project_count }
+}
+
+pub spec fn has_no_repeat(ranking: [Size]) -> Bool {
+  every rank, project in ranking { not ranking[..rank].has(project) }
+}
+
+pub spec fn count_listing(students: [Student], project: Size) -> Int {
+  students.count(student => student.ranking.has(project))
 }
 
 pub spec fn is_blank(name: Str) -> Bool { spelling.key(name).is_empty() }
@@ -166,6 +175,7 @@ pub fn Roster.add_student(edit self, name: Str, choices: [Text]) fails Refusal {
   var ranking = List<Size>()
   for rank, choice in choices {
     invariant @can_rank(choices[..rank]) and spells_out(ranking, choices[..rank], @projects)
+    invariant has_no_repeat(ranking)
 
     project = @project_by_key.get(key_for(choice)) else fail Refusal.unknown_project(choice)
     if ranking.has(project) { fail Refusal.ranked_twice(choice) }
@@ -178,11 +188,23 @@ pub fn Roster.add_student(edit self, name: Str, choices: [Text]) fails Refusal {
 
 // Returns how many students list each project, at any rank.
 pub fn Roster.listings(self) -> List<Size> {
+  claim never panics
   claim result.size == @projects.size
+  claim every project, count in result { count == count_listing(@students, project) }
 
   var counts = List<Size>.filled(@projects.size, 0)
-  for student in @students {
-    for project in student.ranking { counts[project] += 1 }
+  for at, student in @students {
+    invariant counts.size == @projects.size
+    invariant every project, count in counts { count == count_listing(@students[..at], project) }
+
+    spec earlier = counts
+    for rank, choice in student.ranking {
+      invariant counts.size == earlier.size and every project, count in counts {
+        count == earlier[project] + if student.ranking[..rank].has(project) { 1 } else { 0 }
+      }
+
+      counts[choice] += 1
+    }
   }
 
   counts
