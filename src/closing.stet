@@ -5,6 +5,8 @@ import ./eating { Timeline }
 import ./roster { Capacity, Roster }
 import ./spelling
 
+part proofs/closing
+
 // Which projects are closed, and the meal that the class has without them.
 pub data Plan { is_closed: List<Bool>, timeline: Timeline }
 
@@ -37,14 +39,41 @@ pub spec fn Plan.leaves_short(self, roster: Roster) -> Bool {
   any project in 0..roster.projects.size { @is_short(roster, project) }
 }
 
+// Reopening the project would leave some project short, whichever others were reopened with it.
+pub spec fn must_stay_closed(roster: Roster, is_closed: [Bool], project: Int) -> Bool {
+  every other: Plan {
+    if other.follows_method(roster)
+        and other.closes_only(is_closed)
+        and other.is_closed.get(project) == false {
+      other.leaves_short(roster)
+    }
+  }
+}
+
+pub spec fn Plan.closes_only(self, allowed: [Bool]) -> Bool {
+  @is_closed.size == allowed.size
+    and every project, is_closed in @is_closed { allowed[project] or not is_closed }
+}
+
+// No project is short, and none is closed without need.
+pub spec fn Plan.is_settled(self, roster: Roster) -> Bool {
+  @follows_method(roster) and not @leaves_short(roster) and every project, is_closed in @is_closed {
+    if is_closed {
+      roster.minimums[project] >= 2 and must_stay_closed(roster, @is_closed, project)
+    }
+  }
+}
+
 pub fn settle(roster: Roster) -> Plan {
-  claim result.follows_method(roster) and not result.leaves_short(roster)
+  claim result.is_settled(roster)
 
   listings = roster.listings()
   var plan = Plan.new(roster, List.filled(roster.projects.size, false))
   var closed = List<Size>()
   while plan.next_to_close(roster, listings) is some(project) {
     invariant plan.follows_method(roster)
+    invariant every each in closed { each < roster.projects.size and roster.minimums[each] >= 2 }
+    invariant every each, is_closed in plan.is_closed { closed.has(each) or not is_closed }
     decreases plan.is_closed.count(is_closed => not is_closed)
 
     plan = plan.changed(roster, project, is_closed: true)
@@ -52,14 +81,31 @@ pub fn settle(roster: Roster) -> Plan {
   }
 
   // One pass is enough, as reopening a project never raises another's average.
-  for project in reverse closed {
+  for at, project in reverse closed {
     invariant plan.follows_method(roster) and not plan.leaves_short(roster)
+    invariant every each, is_closed in plan.is_closed {
+      if is_closed {
+        roster.minimums[each] >= 2
+          and (closed[..at].has(each) or must_stay_closed(roster, plan.is_closed, each))
+      }
+    }
 
     reopened = plan.changed(roster, project, is_closed: false)
-    if reopened.next_to_close(roster, listings) is none { plan = reopened }
+    if reopened.next_to_close(roster, listings) is some(short) {
+      proof stays_short(roster, plan.is_closed, project, reopened, short)
+    } else {
+      proof others_stay_closed(roster, plan.is_closed, reopened)
+      plan = reopened
+    }
   }
 
   plan
+}
+
+// Working the odds out again with one closed project reopened leaves some project short.
+pub proof fn reopening_one_leaves_short(roster: Roster, plan: Plan, project: Size) {
+  require plan.is_settled(roster), plan.is_closed.get(project) == true
+  claim plan.changed(roster, project, is_closed: false).leaves_short(roster)
 }
 
 fn Plan.new(roster: Roster, take is_closed: List<Bool>) -> Plan {

@@ -8,7 +8,7 @@ import ./fraction { Fraction }
 import ./naturals { minus }
 import ./roster { Capacity, Student, ranks_only }
 
-part proofs/eating, proofs/ending, proofs/envy
+part proofs/eating, proofs/ending, proofs/envy, proofs/plenty
 
 // Times are whole numbers of ticks, and the meal lasts `ticks` of them. A project closes when it
 // runs out, or else when the meal ends. One that closing.stet has closed just has no places here.
@@ -46,10 +46,12 @@ pub spec fn demand(students: [Student], closes: [Nat], project: Int) -> Int {
 }
 
 // No more is eaten of a project than there is, and it closes early only if it has all been eaten.
+// One with no places closes at once.
 pub spec fn Timeline.follows_method(self, students: [Student], capacities: [Capacity]) -> Bool {
   end = @ticks.value()
   end > 0 and @closes.size == @eaten.size == capacities.size and every project, time in @closes {
     time.value() <= end
+      and (capacities[project] > 0 or time.value() == 0)
       and demand(students, @closes, project) == @eaten[project].value()
       and demand(students, @closes, project) <= capacities[project] * end
       and (time.value() == end or demand(students, @closes, project) == capacities[project] * end)
@@ -132,6 +134,7 @@ spec fn Meal.is_in_step(self) -> Bool {
 spec fn Meal.is_balanced(self, students: [Student], capacities: [Capacity]) -> Bool {
   @left.size == capacities.size and every project, left in @left {
     demand(students, @open_until, project) + left.value() == capacities[project] * @ticks.value()
+      and (capacities[project] > 0 or left.value() == 0 and closing(@open_until, project) == 0)
   }
 }
 

@@ -8,7 +8,7 @@ import ./roster { Roster }
 
 // Every chance is a whole number of tickets, out of `total_tickets()`.
 pub type Odds { pub readonly roster: Roster, plan: Plan }
-  claim @plan.follows_method(@roster) and not @plan.leaves_short(@roster)
+  claim @plan.is_settled(@roster)
 
 // What `total_tickets`, `tickets` and `unplaced_tickets` return, for claims to use.
 pub spec fn Odds.total(self) -> Int { @plan.timeline.ticks.value() }
