@@ -94,7 +94,6 @@ pub fn settle(roster: Roster) -> Plan {
     if reopened.next_to_close(roster, listings) is some(short) {
       proof stays_short(roster, plan.is_closed, project, reopened, short)
     } else {
-      proof others_stay_closed(roster, plan.is_closed, reopened)
       plan = reopened
     }
   }

@@ -194,7 +194,6 @@ pub fn Roster.listings(self) -> List<Size> {
 
   var counts = List<Size>.filled(@projects.size, 0)
   for at, student in @students {
-    invariant counts.size == @projects.size
     invariant every project, count in counts { count == count_listing(@students[..at], project) }
 
     spec earlier = counts

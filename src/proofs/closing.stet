@@ -38,12 +38,3 @@ proof fn reopening_helps_nobody(roster: Roster, before: Plan, after: Plan, short
     roster.minimums[short],
   )
 }
-
-proof fn others_stay_closed(roster: Roster, is_closed: [Bool], reopened: Plan) {
-  require reopened.closes_only(is_closed)
-  claim every project in 0..is_closed.size {
-    if must_stay_closed(roster, is_closed, project) {
-      must_stay_closed(roster, reopened.is_closed, project)
-    }
-  }
-}

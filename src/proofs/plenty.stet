@@ -64,13 +64,6 @@ proof fn eats_no_less(lean: Timeline, rich: Timeline, ranking: [Size], project: 
       rich_stay = max(closing(rich.closes, project) - finish(preferred, rich.closes), 0)
       prove lean_stay * rich.ticks.value() - rich_stay * lean.ticks.value()
         >= if rich_stay > 0 { lead(lean, rich, project) } else { 0 }
-      prove share(ranking, lean.closes, project)
-        == share(preferred, lean.closes, project) + lean_stay
-      prove share(ranking, rich.closes, project)
-        == share(preferred, rich.closes, project) + rich_stay
-    } else {
-      prove share(ranking, lean.closes, project) == share(preferred, lean.closes, project)
-      prove share(ranking, rich.closes, project) == share(preferred, rich.closes, project)
     }
   }
 }
@@ -125,8 +118,9 @@ proof fn runs_out_no_sooner(
   if lead(lean, rich, project) > 0 {
     class_eats_no_less(lean, rich, students, project)
     prove closing(rich.closes, project) < rich.ticks.value()
+
+    // It ran out early in the rich meal, so all of it was eaten there.
     prove demand(students, rich.closes, project) == many[project] * rich.ticks.value()
-    prove few[project] > 0
     prove demand(students, lean.closes, project) <= many[project] * lean.ticks.value()
   }
 }
@@ -146,6 +140,7 @@ pub proof fn more_places_bring_nobody(
   require team <= few[project], demand(students, lean.closes, project) < team * lean.ticks.value()
   claim demand(students, rich.closes, project) < team * rich.ticks.value()
 
+  // It had room to spare, so it lasted the whole of the lean meal.
   prove closing(lean.closes, project) == lean.ticks.value()
 
   nothing_runs_out_sooner(students, few, lean, many, rich, closing(rich.closes, project))
