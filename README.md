@@ -3,7 +3,7 @@
 A Stet library, and a small command, for sharing out a class's project places. It turns students' rankings into exact chances by the probabilistic serial method, breaks those into a weighted list of assignments, and draws one from a seed.
 
 ## The command
-Write the class as a CSV file, such as examples/class.csv. A project has a capacity, and a student lists the projects that they'd accept, favorite first.
+Write the class as a CSV file, such as examples/class.csv. A project has a capacity, and may have a [minimum](#minimum-teams) after it. A student lists the projects that they'd accept, favorite first.
 
     project,Chat app,1
     project,Game,2
@@ -21,6 +21,7 @@ Other look-alikes are different names. `Le An`, `Lean`, `Le-An` and `Lê An` are
 Then build the command and run it:
 
     stet build -o tmp/fair-odds
+    tmp/fair-odds projects examples/class.csv   # what closes, and each team's size
     tmp/fair-odds odds examples/class.csv       # each student's chances
     tmp/fair-odds lottery examples/class.csv    # every assignment that can be drawn
     tmp/fair-odds draw examples/class.csv --seed "4 1 6 2 5 3 3 6 1 2 4 6 5 1 3 2 6 4 5 2"
@@ -39,6 +40,28 @@ The draw begins:
 **Publish the file and the lottery first, and then choose the seed in public,** say by rolling dice. Whoever can try several seeds, or reorder the file once they know the seed, can choose the result. Use twenty dice or more, since the odds only hold if far more seeds were possible than anyone could try. A short seed is still accepted, since its length doesn't show how it was chosen.
 
 The exit code is 1 for a mistake in the class, 2 for a wrong command line or a file that can't be read, and 3 if output was lost.
+
+## Minimum teams
+A project's row may end with a minimum, as in `project,Game,4,3`. It's a whole number from 1 to the capacity, and 1 is the same as none.
+
+Projects that can't reach their minimum close before the odds are published, and never by luck. The odds are worked out as if a closed project had no places. A project's average is the exact sum of everyone's chances of it. An open project is *short* if it has a minimum of 2 or more and its average is below that.
+
+1. While any project is short, close one, and work the odds out again. Close the short project that the fewest students list, at any rank. On a tie, take the smaller average, and then the name that sorts last by Unicode code point, in lower case and ignoring all else that doesn't count in a name.
+2. Then go once through the closed projects, from the last closed to the first. Reopen each one if, with it open, no project would be short.
+
+**The rule doesn't search for the best set of projects.** Closing others might have placed more students, or given more of them their favorites.
+
+**Closing leaves more students unplaced when rankings are short,** since nobody gets a project that they didn't list. So ask for long rankings, and look at the teams before you publish. For examples/minimums.csv, `projects` shows:
+
+    Project     Listed  Minimum  Places  Team
+    Chat app    3       -        2       2
+    Game        4       3        4       closed
+    Maps        4       3        4       3 or 4
+    (no place)                           0 or 1
+
+Listed counts the students who list the project, and Team is the size or two sizes that a draw can give.
+
+If any project closes, `odds`, `lottery` and `draw` begin with a line such as `Closed: Weather; Quiz`. The rest is what the file would give with no minimums, and a capacity of 0 for those projects. A closed project stays in a student's list, with a chance of 0.
 
 ## The library
 Add this folder to your project with `stet add FOLDER class/fair_odds`.
@@ -63,6 +86,8 @@ fn main() {
 
 A Lottery's `assignments` are the weighted list. examples/basic.stet is a longer example.
 
+To give a project a minimum, add it and then call `roster.set_minimum("Game", 3)`, which fails with `BadMinimum` unless that's from 1 to the capacity. `Odds(roster)` applies the closing rule, and `odds.closed_projects()` lists what closed. `odds.team_sizes(project)` gives a team's `smallest` and `largest` size, and `odds.unplaced_sizes()` does the same for the students with no place.
+
 ## Checking a draw
 The lottery deals N tickets, numbered from 0, to its assignments. Let B be the number of bits in N. To find the winner:
 
@@ -76,12 +101,15 @@ If a seed would be hard to copy, as when it has a tab, an invisible character or
 These are proved for every class:
 
 - A project or a student is accepted exactly when the name is new and isn't blank, and each choice names a different project that was added. It's stored as given, with the same capacity, or the same choices in the same order, and with the spaces around its name removed. Earlier entries are left alone, and a refusal changes nothing (src/roster.stet).
+- A minimum is accepted exactly when its project was added and it's from 1 to the capacity. It's stored as given, and nothing else changes (src/roster.stet).
 - Every roster gets its odds and its lottery, with no panic and no endless loop (src/odds.stet, src/lottery.stet).
 - Every assignment that can be drawn respects the capacities, and gives each student at most one project, which they listed (src/lottery.stet).
 - The assignments' weights add up to 1, and give each student exactly their published chance of each project (src/lottery.stet).
 - Luck changes a team's size, or the number of students with no place, by at most one. Each is its average, rounded up or down (src/lottery.stet).
+- No draw puts anyone on a team that's smaller than its minimum, or in a closed project. Every draw gives each team, and the students with no place, one of the sizes that `team_sizes` or `unplaced_sizes` gave (src/lottery.stet).
+- No open project is short, and only a project with a minimum of 2 or more closes. Reopening a closed one, alone or with others, would leave some project short (src/closing.stet).
 - Students with the same ranking have the same chances. No classmate is likelier than you to get one of your top choices, however many of them you count (src/odds.stet).
-- The chances follow the method: a student eats a project from when all that they prefer have closed until it closes too, no more is eaten than there is, and a project closes early only if it's used up (src/eating.stet).
+- The chances follow the method: a student eats a project from when all that they prefer have run out until it runs out too or time is up, no more is eaten than there is, and a project runs out only if it's all been eaten. A closed project has no places, and any other has its capacity (src/eating.stet, src/closing.stet).
 - A draw's ticket is the one that the recipe above gives for the exact seed, and its places are those of the assignment that holds that ticket (src/draw.stet).
 - No index is out of range in the library or the command, and no number overflows, apart from a count that reaches 2^63. A caller has to pass the number of a student, project or assignment that exists, which is checked on every call.
 
@@ -94,8 +122,12 @@ The proofs stop here:
 
 These are only tested:
 
-- That the order of the file's rows never changes the odds.
+- That projects close and reopen in the rule's order, with its tie-breaks. What closes is compared with a plain model of the rule for small classes, and with a version in Python for 1,000 students.
+- That closing a project gives the very same lottery as a capacity of 0, and that when a team has two sizes, both can be drawn.
+- That the order of the file's rows never changes the odds, or what closes.
 - That a class with no repeat keeps the same lottery from one version to the next, so that a published draw can be repeated. The tickets and places are pinned for 300 small classes, and for classes of 30, 150 and 1,000 students.
 - Reading the file and the command line, which reason a refusal gives, and all that's printed. test/audit.py checks the command's output for 1,000 students against a separate version in Python.
 
 There's no limit on a class's size, but the lottery grows roughly with its square. With 100 projects and five choices each, a draw took 0.3 seconds for 1,000 students, and 38 seconds and 2.4 GB for 10,000. When everyone ranked all 100, it took 0.9 seconds for 1,000, and 7 seconds for 3,000, and 10,000 was stopped after 100 seconds and 4.7 GB.
+
+The odds are worked out again for each project that closes, and again when it's tried for reopening. With 100 projects, ten choices each and half of the projects closing, `projects` took 0.1 seconds for 1,000 students, and 0.8 seconds for 10,000. With 1,000 projects, of which 619 closed, it took 143 seconds for 10,000.
