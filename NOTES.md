@@ -1,7 +1,7 @@
 # Notes
 
 ## Open questions
-- Should `project,NAME,0,1` be accepted? A minimum of 1 is the same as none, but it isn't from 1 to the capacity when that's 0. It's refused for now, as it was before there were minimums.
+- What should `any` mean in a class that has a project called Any? Such a file was accepted before the word had a meaning, and rule 7 says that it keeps its draws. So there the word still names that project, at any rank, and adds no others. The instructor has to rename the project to offer the short form.
 
 ## Rules that always hold
 1. No draw puts more students in a project than it has places.
@@ -22,6 +22,10 @@
 16. Every draw gives each team a size that `projects` showed, and a closed project nobody.
 17. What closes follows from the published rule alone, and never from luck or the order of the rows.
 18. Closing a project gives us the same odds, lottery and draws as giving it a capacity of 0.
+19. If I end my ranking with `any`, my own choices come first, in my order, and every other project follows once. Those count as listed in every rule here.
+20. If I end my ranking with `any`, no draw leaves me without a place while an open project has room.
+
+Rules 19 and 20 are about the word, and not about a project called Any.
 
 ## Other rules that a user would notice
 - Names that differ only in case, surrounding spaces, invisible characters or how an accent was typed are the same name. An invisible character doesn't split a run of white space, and alone it isn't a space. A name or a cell with nothing to see is blank.
@@ -30,8 +34,9 @@
 - A ranking has no ties.
 - A capacity may be 0, a ranking may be empty, and so may the whole class.
 - The file is UTF-8, with commas and no header. Its rows may come in any order, and blank rows and blank cells after the name are skipped. So `project,Maps,,3` has three places and no minimum.
+- A project with a capacity of 0 can't be given a minimum, so `project,NAME,0,1` is refused.
 - A project that nobody lists closes if its minimum is 2 or more. One with no minimum never closes, even if it has no places.
-- When a tie between short projects comes down to their names, those are compared as they are for repeats. So `ß` sorts as `ss`, and an accented letter sorts as one character, however it was typed.
+- When a tie between short projects, or between those that `any` adds, comes down to their names, those are compared as they are for repeats. So `ß` sorts as `ss`, and an accented letter sorts as one character, however it was typed.
 - The order of the rows never changes the odds, but it can change which assignments deliver them.
 - A seed is used exactly as it's typed. The command refuses one that's blank or isn't UTF-8. If `--seed` is given twice, the last one counts.
 - A name is printed in quotes, as a JSON string, if it has a semicolon or a control character, or starts with a quote or a parenthesis.
