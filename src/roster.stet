@@ -209,6 +209,34 @@ pub fn Roster.listings(self) -> List<Size> {
   counts
 }
 
+// Ends each volunteer's ranking with all the projects that it left out. This is what `any` means in
+// a class file, and it isn't one of the library's calls.
+internal fn Roster.complete_rankings(edit self, is_volunteer: [Bool]) {
+  proved require is_volunteer.size == @students.size
+
+  // The order is settled first, so that only the students' own choices count toward it.
+  order = @projects_by_need()
+  for student in 0..@students.size {
+    if is_volunteer[student] {
+      @students[student].ranking = completed(@students[student].ranking, order)
+    }
+  }
+}
+
+// Returns every project, from the one that the fewest students list. Ties go by name, since the
+// order of the rows mustn't change the odds.
+fn Roster.projects_by_need(self) -> List<Size> {
+  listings = @listings()
+  names = @projects.map(project => spelling.sort_key(project.name))
+  List<Size>
+    .filled_by(@projects.size, project => project)
+    .sorted_by(project => (listings[project], names[project][..]))
+}
+
+fn completed(ranking: [Size], order: [Size]) -> List<Size> {
+  ranking + order.filter(project => not ranking.has(project))
+}
+
 fn key_for(name: Str) -> Text {
   key = spelling.key(name)
   if key.is_empty() { fail Refusal.blank_name }
