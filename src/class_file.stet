@@ -3,6 +3,8 @@
 //     project,NAME,CAPACITY
 //     project,NAME,CAPACITY,MINIMUM
 //     student,NAME,FIRST CHOICE,SECOND CHOICE,...
+//
+// A last choice of `any` stands for all the projects that the student didn't name.
 import csv
 import unicode
 import ./roster { BadMinimum, Capacity, Refusal, Roster }
@@ -16,6 +18,7 @@ pub type Problem =
   | bad_project_row
   | bad_capacity(Text)
   | bad_minimum(Text, BadMinimum)
+  | any_not_last
   | refused(Refusal)
 
 pub Mistake is Shown {
@@ -26,6 +29,7 @@ pub Mistake is Shown {
       :bad_project_row => "expected project,NAME,CAPACITY or project,NAME,CAPACITY,MINIMUM"
       :bad_capacity(cell) => "\"{cell}\" isn't a whole number of places from 0 to {Int.max_value()}"
       :bad_minimum(cell, reason) => "{reason}, and \"{cell}\" isn't"
+      :any_not_last => "\"any\" must be the last choice"
       :refused(refusal) => refusal.text()
     }
 
@@ -54,14 +58,36 @@ pub fn parse(text: Str) -> Roster fails Mistake {
     }
   }
 
-  for row in students {
-    class.add_student(row.name, row.choices) catch refusal {
-      fail Mistake { line: row.line, problem: :refused(refusal) }
-    }
-  }
-
+  add_students(edit class, students)
   class
 }
+
+fn add_students(edit class: Roster, rows: [StudentRow]) {
+  proved require class.students.is_empty()
+
+  // A project called Any keeps its name, as such a class may have been published before the word
+  // had a meaning, and its draws mustn't change.
+  is_word_free = not class.projects.any(project => is_any(project.name))
+  var is_volunteer = List<Bool>()
+  for row in rows {
+    volunteers = is_word_free and row.choices.last() is some(last) and is_any(last)
+    own_choices = if volunteers { row.choices[..row.choices.size - 1] } else { row.choices[..] }
+    class.add_student(row.name, own_choices) catch refusal {
+      fail Mistake { line: row.line, problem: student_problem(refusal) }
+    }
+
+    is_volunteer.push(volunteers)
+  }
+
+  class.complete_rankings(is_volunteer)
+}
+
+// An `any` that isn't last is taken for a project's name, and isn't found.
+fn student_problem(refusal: Refusal) -> Problem {
+  if refusal is :unknown_project(name) and is_any(name) { :any_not_last } else { :refused(refusal) }
+}
+
+fn is_any(cell: Str) -> Bool { spelling.key(cell) == "any" }
 
 fn is_blank(cell: Str) -> Bool { visible_part(cell).is_empty() }
 

@@ -88,6 +88,8 @@ test "a file means what it looks like, wherever it has an invisible character" (
     "student, Ann ",
     "student, ,Chat",
     "student,Bo,Chat,Chat",
+    "student,Bo,Chat, Any ,",
+    "student,Bo,any,Chat",
     "project, Chat ,1",
     "project,,1",
     "project,Quiz,12, 10 ,",
@@ -173,4 +175,17 @@ test "the order of the rows never changes what closes" (class_seed: Int, order_s
 
 test "the order of the rows doesn't change a large class's odds" {
   check_shuffled(crowded_class(), 1)
+}
+
+test "`any` adds nothing in a class with no projects, and may be a student's name" {
+  expect parse("student,Any,any").students == [Student { name: "Any", ranking: [] }]
+  expect parse("project,Chat,1\nstudent,any").students == [Student { name: "any", ranking: [] }]
+}
+
+// These files were accepted before the word had a meaning, so their draws may have been published.
+test "in a class with a project called Any, the word names that project and adds no others" {
+  students = "student,Ann,Chat,any\nstudent,Bo,Any,Chat\nstudent,Cy,ANY"
+  name = each("any", "Any", " A\u{200b}NY ")
+  class = parse("project,Chat,1\nproject,Game,1\n{students}\nproject,{name},1")
+  expect class.students.map(student => student.ranking) == [[0, 2], [2, 0], [2]]
 }

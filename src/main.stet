@@ -11,6 +11,7 @@ import ./report
 
 // Shares out project places fairly. FILE is a CSV file whose rows are
 // project,NAME,CAPACITY[,MINIMUM] or student,NAME,FIRST CHOICE,SECOND CHOICE and so on.
+// A last choice of "any" stands for all the other projects.
 type Command =
   | projects(file: cli.File)           // show what closes, and each team's size
   | odds(file: cli.File)               // show each student's exact chances
