@@ -159,8 +159,10 @@ fn chances_by_name(class: Roster) -> List<Text> {
   lines.sorted()
 }
 
-fn check_shuffled(class: Roster, seed: Int) {
-  var rows = rows_of(class), rng = random.new(seed)
+fn check_shuffled(class: Roster, seed: Int) { check_shuffled_rows(rows_of(class), class, seed) }
+
+fn check_shuffled_rows(take rows: List<Text>, class: Roster, seed: Int) {
+  var rng = random.new(seed)
   rng.shuffle(edit rows)
   expect chances_by_name(parse(rows.join("\n"))) == chances_by_name(class)
 }
@@ -188,4 +190,65 @@ test "in a class with a project called Any, the word names that project and adds
   name = each("any", "Any", " A\u{200b}NY ")
   class = parse("project,Chat,1\nproject,Game,1\n{students}\nproject,{name},1")
   expect class.students.map(student => student.ranking) == [[0, 2], [2, 0], [2]]
+}
+
+// A sample in which about half of the students end their ranking with `any`.
+data Volunteering { class: Roster, volunteers: List<Size> }
+
+fn Volunteering.new(seed: Int, has_minimums: Bool) -> Volunteering {
+  class = if has_minimums { class_with_minimums(seed) } else { small_class(seed) }
+  var rng = random.new(seed)
+  everyone = List<Size>.filled_by(class.students.size, student => student)
+  Volunteering { class, volunteers: everyone.filter(_ => rng.chance(0.5)) }
+}
+
+fn Volunteering.rows(self) -> List<Text> {
+  var rows = rows_of(@class)
+  for student in @volunteers { rows[@class.projects.size + student].add(",any") }
+  rows
+}
+
+// The same rows with the other projects typed out. A sample's projects are in name order.
+fn Volunteering.typed_rows(self) -> List<Text> {
+  var rows = rows_of(@class)
+  for count in 0..=@class.students.size {
+    for at, project in @class.projects {
+      if @class.students.count(student => student.ranking.has(at)) != count { continue }
+      for student in @volunteers {
+        if @class.students[student].ranking.has(at) { continue }
+        rows[@class.projects.size + student].add(",{project.name}")
+      }
+    }
+  }
+
+  rows
+}
+
+test "`any` gives the same class as typing the projects out" (seed: Int, has_minimums: Bool) {
+  sample = Volunteering(seed, has_minimums)
+  expect parse(sample.rows().join("\n")) == parse(sample.typed_rows().join("\n"))
+}
+
+test "with `any`, the order of the rows never changes the odds or what closes" (
+  class_seed: Int,
+  has_minimums: Bool,
+  order_seed: Int,
+) {
+  rows = Volunteering(class_seed, has_minimums).rows()
+  check_shuffled_rows(rows, parse(rows.join("\n")), order_seed)
+}
+
+test "no draw leaves a volunteer out while an open project has room" (
+  seed: Int,
+  has_minimums: Bool,
+) {
+  sample = Volunteering(seed, has_minimums)
+  lottery = Lottery(Odds(parse(sample.rows().join("\n"))))
+  for assignment in lottery.assignments {
+    if sample.volunteers.all(student => assignment.places[student] is not none) { continue }
+    for at, project in sample.class.projects {
+      if lottery.odds.closed_projects().has(at) { continue }
+      expect assignment.places.count(place => place == at) == project.capacity
+    }
+  }
 }

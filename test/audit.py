@@ -195,6 +195,22 @@ def make_class_with_minimums():
     return capacities, rankings, minimums
 
 
+def audit_volunteers(capacities, rankings, minimums):
+    """Every other student ends with "any", which has to print what typing the rest out does."""
+    listed = Counter(project for ranking in rankings.values() for project in ranking)
+    by_need = sorted(capacities, key=lambda project: (listed[project], project))
+    with_word, typed_out = dict(rankings), dict(rankings)
+    for student, own in list(rankings.items())[::2]:
+        with_word[student] = own + ["any"]
+        typed_out[student] = own + [project for project in by_need if project not in own]
+
+    for command in [["projects"], ["odds"], ["lottery"], ["draw", "--seed", SEED]]:
+        write_class(capacities, typed_out, minimums)
+        expected = run(*command)
+        write_class(capacities, with_word, minimums)
+        assert run(*command) == expected
+
+
 # A published draw has to stay repeatable, so each class's lottery is pinned. If one changes, mend
 # the program and leave the digest alone.
 for students, projects, class_digest, lottery_digest in [
@@ -206,3 +222,4 @@ for students, projects, class_digest, lottery_digest in [
     assert fingerprint(audit(*sample)) == lottery_digest, f"the lottery for {students} has changed"
 
 assert audit_minimums(*make_class_with_minimums()) == (47, 1)
+audit_volunteers(*make_class_with_minimums())
