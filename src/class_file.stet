@@ -7,7 +7,9 @@
 // A last choice of `any` stands for all the projects that the student didn't name.
 import csv
 import unicode
-import ./roster { BadMinimum, Capacity, Refusal, Roster }
+import ./roster {
+  BadMinimum, Capacity, Project, Refusal, Roster, Student, ranks_each_once, spells_out,
+}
 import ./spelling { visible_part }
 
 pub data Mistake { line: Size, problem: Problem }
@@ -39,6 +41,32 @@ pub Mistake is Shown {
 
 data StudentRow { line: Size, name: Text, choices: List<Text> }
 
+// The row's choices come first, in its order. Every other project follows if it ends with the word
+// `any`, and otherwise nothing does.
+spec fn StudentRow.is_read_as(self, student: Student, projects: [Project]) -> Bool {
+  own = @choices[..@own_count(projects)]
+  student.name == unicode.trim(@name)
+    and own.size <= student.ranking.size
+    and spells_out(student.ranking[..own.size], own, projects)
+    and if @volunteers(projects) {
+      ranks_each_once(student.ranking, projects.size)
+    } else {
+      student.ranking.size == own.size
+    }
+}
+
+spec fn StudentRow.own_count(self, projects: [Project]) -> Int {
+  claim 0 <= result <= @choices.size
+
+  if @volunteers(projects) { @choices.size - 1 } else { @choices.size }
+}
+
+spec fn StudentRow.volunteers(self, projects: [Project]) -> Bool {
+  @choices.last() is some(last)
+    and spelling.key(last) == "any"
+    and every project in projects { spelling.key(project.name) != "any" }
+}
+
 pub fn parse(text: Str) -> Roster fails Mistake {
   var class = Roster.new(), students = List<StudentRow>(), reader = csv.reader(text, ',')
   while next_row(edit reader) {
@@ -64,12 +92,29 @@ pub fn parse(text: Str) -> Roster fails Mistake {
 
 fn add_students(edit class: Roster, rows: [StudentRow]) {
   proved require class.students.is_empty()
+  claim class.projects == old class.projects and class.minimums == old class.minimums
+  claim if succeeds {
+    class.students.size == rows.size
+      and every at, row in rows { row.is_read_as(class.students[at], class.projects) }
+  }
 
   // A project called Any keeps its name, as such a class may have been published before the word
   // had a meaning, and its draws mustn't change.
   is_word_free = not class.projects.any(project => is_any(project.name))
   var is_volunteer = List<Bool>()
-  for row in rows {
+  for done, row in rows {
+    invariant class.projects == old class.projects and class.minimums == old class.minimums
+    invariant class.students.size == is_volunteer.size == done
+    invariant every at, student in class.students {
+      is_volunteer[at] == rows[at].volunteers(class.projects)
+        and student.name == unicode.trim(rows[at].name)
+        and spells_out(
+          student.ranking,
+          rows[at].choices[..rows[at].own_count(class.projects)],
+          class.projects,
+        )
+    }
+
     volunteers = is_word_free and row.choices.last() is some(last) and is_any(last)
     own_choices = if volunteers { row.choices[..row.choices.size - 1] } else { row.choices[..] }
     class.add_student(row.name, own_choices) catch refusal {

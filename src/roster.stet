@@ -40,8 +40,18 @@ pub spec fn ranks_only(ranking: [Size], project_count: Int) -> Bool {
   every project in ranking { project < project_count }
 }
 
+pub spec fn ranks_all(ranking: [Size], project_count: Size) -> Bool {
+  every project in 0..project_count { ranking.has(project) }
+}
+
 pub spec fn has_no_repeat(ranking: [Size]) -> Bool {
   every rank, project in ranking { not ranking[..rank].has(project) }
+}
+
+pub spec fn ranks_each_once(ranking: [Size], project_count: Size) -> Bool {
+  ranks_all(ranking, project_count)
+    and ranks_only(ranking, project_count)
+    and has_no_repeat(ranking)
 }
 
 pub spec fn count_listing(students: [Student], project: Size) -> Int {
@@ -213,19 +223,37 @@ pub fn Roster.listings(self) -> List<Size> {
 // a class file, and it isn't one of the library's calls.
 internal fn Roster.complete_rankings(edit self, is_volunteer: [Bool]) {
   proved require is_volunteer.size == @students.size
+  claim @projects == old @projects and @minimums == old @minimums
+  claim @students.size == old @students.size and every at, student in @students {
+    student.follows((old @students)[at], is_volunteer[at], @projects.size)
+  }
 
   // The order is settled first, so that only the students' own choices count toward it.
   order = @projects_by_need()
   for student in 0..@students.size {
+    invariant every at, each in @students {
+      each.follows((old @students)[at], at < student and is_volunteer[at], @projects.size)
+    }
+
     if is_volunteer[student] {
       @students[student].ranking = completed(@students[student].ranking, order)
     }
   }
 }
 
+// A volunteer's own choices come first and every other project follows. Anyone else is unchanged.
+spec fn Student.follows(self, entered: Student, is_volunteer: Bool, project_count: Size) -> Bool {
+  if not is_volunteer { return self == entered }
+  @name == entered.name
+    and entered.ranking.is_prefix_of(@ranking)
+    and ranks_each_once(@ranking, project_count)
+}
+
 // Returns every project, from the one that the fewest students list. Ties go by name, since the
 // order of the rows mustn't change the odds.
 fn Roster.projects_by_need(self) -> List<Size> {
+  claim ranks_each_once(result, @projects.size)
+
   listings = @listings()
   names = @projects.map(project => spelling.sort_key(project.name))
   List<Size>
@@ -234,6 +262,12 @@ fn Roster.projects_by_need(self) -> List<Size> {
 }
 
 fn completed(ranking: [Size], order: [Size]) -> List<Size> {
+  proved require has_no_repeat(ranking), has_no_repeat(order)
+  claim ranking.is_prefix_of(result) and has_no_repeat(result)
+  claim every project: Size {
+    result.has(project) == (ranking.has(project) or order.has(project))
+  }
+
   ranking + order.filter(project => not ranking.has(project))
 }
 
