@@ -141,6 +141,29 @@ pub proof fn no_team_is_too_small(lottery: Lottery, assignment: Size, project: S
   lottery.odds.reaches_minimum(project)
 }
 
+// If a draw leaves a student with no place, every open project in their ranking is full. A ranking
+// that ended with `any` has all the projects.
+pub proof fn nobody_is_left_out_while_there_is_room(
+  lottery: Lottery,
+  assignment: Size,
+  student: Size,
+  project: Size,
+) {
+  spec roster = lottery.odds.roster
+
+  require assignment < lottery.assignments.size, student < roster.students.size
+  require lottery.assignments[assignment].places[student] is none
+  require roster.students[student].ranking.has(project)
+
+  claim lottery.odds.closed_projects().has(project)
+    or headcount(lottery.assignments[assignment].places, project)
+      == roster.projects[project].capacity
+
+  places_add_up(lottery.assignments, student, roster.projects.size)
+  prove lottery.odds.unplaced(student) > 0
+  lottery.odds.fills_choices_of_unplaced(student, project)
+}
+
 // Returns a row for each student, with a column for each project, and a last one for no place.
 fn ticket_table(odds: Odds) -> List<List<Nat>> {
   claim result.size == odds.roster.students.size and tabulates(result, odds)

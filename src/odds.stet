@@ -194,6 +194,18 @@ pub proof fn Odds.reaches_minimum(self, project: Size) {
   @owes_what_was_eaten(project)
 }
 
+// A student has time left over only if all of their choices ran out before the end.
+pub proof fn Odds.fills_choices_of_unplaced(self, student: Size, project: Size) {
+  require student < @roster.students.size, @roster.students[student].ranking.has(project)
+  require @unplaced(student) > 0
+  claim @closed_projects().has(project)
+    or @owed_in_all(project) == @roster.projects[project].capacity * @total()
+
+  eating.shares_add_up(@roster.students[student].ranking, @plan.timeline.closes)
+  prove eating.closing(@plan.timeline.closes, project) < @total()
+  @owes_what_was_eaten(project)
+}
+
 proof fn Odds.owes_what_was_eaten(self, project: Int) {
   require 0 <= project < @roster.projects.size
 

@@ -100,3 +100,36 @@ proof fn roundings_are_close(one: Int, other: Int, part: Int, whole: Int) {
   require whole > 0, is_rounded(one, part, whole), is_rounded(other, part, whole)
   claim one <= other + 1
 }
+
+// The tickets that give a student some project are apart from those that give them none.
+proof fn places_add_up(assignments: [Assignment], student: Size, project_count: Size) {
+  spec placed = range_list(0, project_count).sum(each => tickets_for(assignments, student, each))
+
+  require every assignment in assignments { student < assignment.places.size }
+
+  claim placed <= ticket_count(assignments)
+  claim every assignment in assignments {
+    if assignment.places[student] is none {
+      placed + assignment.tickets.value() <= ticket_count(assignments)
+    }
+  }
+
+  if assignments.last() is some(last) {
+    earlier = assignments[..assignments.size - 1]
+    places_add_up(earlier, student, project_count)
+    if last.places[student] is some(project) and project < project_count {
+      sum_differs_at(
+        range_list(0, project_count),
+        project,
+        each => tickets_for(assignments, student, each),
+        each => tickets_for(earlier, student, each),
+      )
+    } else {
+      sum_same(
+        range_list(0, project_count),
+        each => tickets_for(assignments, student, each),
+        each => tickets_for(earlier, student, each),
+      )
+    }
+  }
+}
