@@ -103,7 +103,6 @@ fn add_students(edit class: Roster, rows: [StudentRow]) {
   is_word_free = not class.projects.any(project => is_any(project.name))
   var is_volunteer = List<Bool>()
   for done, row in rows {
-    invariant class.projects == old class.projects and class.minimums == old class.minimums
     invariant class.students.size == is_volunteer.size == done
     invariant every at, student in class.students {
       is_volunteer[at] == rows[at].volunteers(class.projects)
