@@ -3,7 +3,7 @@
 A Stet library, and a small command, for sharing out a class's project places. It turns students' rankings into exact chances by the probabilistic serial method, breaks those into a weighted list of assignments, and draws one from a seed.
 
 ## The command
-Write the class as a CSV file, such as examples/class.csv. A project has a capacity, and may have a [minimum](#minimum-teams) after it. A student lists the projects that they'd accept, favorite first.
+Write the class as a CSV file, such as examples/class.csv. A project has a capacity, and may have a [minimum](#minimum-teams) after it. A student lists the projects that they'd accept, favorite first, and may end with [`any`](#taking-any-project).
 
     project,Chat app,1
     project,Game,2
@@ -41,6 +41,19 @@ The draw begins:
 
 The exit code is 1 for a mistake in the class, 2 for a wrong command line or a file that can't be read, and 3 if output was lost.
 
+## Taking any project
+A student who'd take any project rather than none can end their ranking with `any`:
+
+    student,Ann,Chat app,Game,any
+
+The word stands for all the projects that they didn't name. Those follow their own choices, beginning with the project that the fewest students name, so that volunteers go where they're needed. That counts the students who name it themselves, at any rank, and not through `any`. On a tie, the name that sorts first comes first, with names sorted as in the closing rule below.
+
+Every command prints what it would if the student had typed those projects out. So they're shown with their chances, even the closed ones, and they count in Listed and in the closing rule. No draw leaves that student without a place while an open project has room.
+
+Case, surrounding spaces and invisible characters don't count in the word. It may be a student's only choice, and adds nothing if no project is left. A choice after it is refused.
+
+**Don't call a project Any if you want to offer this.** In such a class the word names that project and adds no others, as it always has, so that a published draw can still be repeated.
+
 ## Minimum teams
 A project's row may end with a minimum, as in `project,Game,4,3`. It's a whole number from 1 to the capacity, and 1 is the same as none.
 
@@ -51,7 +64,7 @@ Projects that can't reach their minimum close before the odds are published, and
 
 **The rule doesn't search for the best set of projects.** Closing others might have placed more students, or given more of them their favorites.
 
-**Closing leaves more students unplaced when rankings are short,** since nobody gets a project that they didn't list. So ask for long rankings, and look at the teams before you publish. For examples/minimums.csv, `projects` shows:
+**Closing leaves more students unplaced when rankings are short,** since nobody gets a project that they didn't list. So ask for long rankings, or for ones that end with [`any`](#taking-any-project), and look at the teams before you publish. For examples/minimums.csv, `projects` shows:
 
     Project     Listed  Minimum  Places  Team
     Chat app    3       -        2       2
@@ -102,11 +115,13 @@ These are proved for every class:
 
 - A project or a student is accepted exactly when the name is new and isn't blank, and each choice names a different project that was added. It's stored as given, with the same capacity, or the same choices in the same order, and with the spaces around its name removed. Earlier entries are left alone, and a refusal changes nothing (src/roster.stet).
 - A minimum is accepted exactly when its project was added and it's from 1 to the capacity. It's stored as given, and nothing else changes (src/roster.stet).
+- Once the file is split into rows and cells, a student whose row ends with the word `any` is given their own choices first, in their order, and then every other project once. Any other student is given just their own choices (src/class_file.stet).
 - Every roster gets its odds and its lottery, with no panic and no endless loop (src/odds.stet, src/lottery.stet).
 - Every assignment that can be drawn respects the capacities, and gives each student at most one project, which they listed (src/lottery.stet).
 - The assignments' weights add up to 1, and give each student exactly their published chance of each project (src/lottery.stet).
 - Luck changes a team's size, or the number of students with no place, by at most one. Each is its average, rounded up or down (src/lottery.stet).
 - No draw puts anyone on a team that's smaller than its minimum, or in a closed project. Every draw gives each team, and the students with no place, one of the sizes that `team_sizes` or `unplaced_sizes` gave (src/lottery.stet).
+- If a draw leaves a student with no place, every open project that they list is full. For a ranking that ends with the word `any`, that's every open project (src/lottery.stet).
 - No open project is short, and only a project with a minimum of 2 or more closes. Reopening a closed one, alone or with others, would leave some project short (src/closing.stet).
 - Students with the same ranking have the same chances. No classmate is likelier than you to get one of your top choices, however many of them you count (src/odds.stet).
 - The chances follow the method: a student eats a project from when all that they prefer have run out until it runs out too or time is up, no more is eaten than there is, and a project runs out only if it's all been eaten. A closed project has no places, and any other has its capacity (src/eating.stet, src/closing.stet).
@@ -116,7 +131,7 @@ These are proved for every class:
 The proofs stop here:
 
 - They suppose that memory and the stack don't run out, and say nothing of how long a call takes.
-- They rely on Stet's packages for big numbers, SHA-256 and Unicode. Which names count as blank or as the same is up to src/spelling.stet. That it ignores case, invisible characters, and how an accent or a gap between words was typed is only tested.
+- They rely on Stet's packages for big numbers, SHA-256 and Unicode. Which names count as blank, as the same or as `any` is up to src/spelling.stet. That it ignores case, invisible characters, and how an accent or a gap between words was typed is only tested.
 - Picking a ticket isn't proved to end, since that depends on SHA-256's output. If that's as good as random, each try succeeds at least half the time, and all tickets are equally likely. The evenness is tested.
 - A chance is put in lowest terms by Stet's `gcd`, which isn't proved. That this loses nothing is checked on every call, and that the terms are the lowest is tested. Building the odds and the lottery doesn't use it.
 
@@ -124,10 +139,11 @@ These are only tested:
 
 - That projects close and reopen in the rule's order, with its tie-breaks. What closes is compared with a plain model of the rule for small classes, and with a version in Python for 1,000 students.
 - That closing a project gives the very same lottery as a capacity of 0, and that when a team has two sizes, both can be drawn.
+- The order of the projects that `any` adds, that the word is accepted as a last choice and refused before another, and that it prints the same as typing the projects out.
 - That the order of the file's rows never changes the odds, or what closes.
 - That a class with no repeat keeps the same lottery from one version to the next, so that a published draw can be repeated. The tickets and places are pinned for 300 small classes, and for classes of 30, 150 and 1,000 students.
 - Reading the file and the command line, which reason a refusal gives, and all that's printed. test/audit.py checks the command's output for 1,000 students against a separate version in Python.
 
-There's no limit on a class's size, but the lottery grows roughly with its square. With 100 projects and five choices each, a draw took 0.3 seconds for 1,000 students, and 38 seconds and 2.4 GB for 10,000. When everyone ranked all 100, it took 0.9 seconds for 1,000, and 7 seconds for 3,000, and 10,000 was stopped after 100 seconds and 4.7 GB.
+There's no limit on a class's size, but the lottery grows roughly with its square. With 100 projects and five choices each, a draw took 0.3 seconds for 1,000 students, and 38 seconds and 2.4 GB for 10,000. When everyone ranked all 100, it took 0.9 seconds for 1,000, and 7 seconds for 3,000, and 10,000 was stopped after 100 seconds and 4.7 GB. A ranking that ends with `any` costs about as much as a full one. With three choices each and then `any`, a draw took 0.6 seconds for 1,000 students, 5 seconds for 3,000, and 77 seconds and 13 GB for 10,000.
 
 The odds are worked out again for each project that closes, and again when it's tried for reopening. With 100 projects, ten choices each and half of the projects closing, `projects` took 0.1 seconds for 1,000 students, and 0.8 seconds for 10,000. With 1,000 projects, of which 619 closed, it took 143 seconds for 10,000.
