@@ -113,25 +113,28 @@ If a seed would be hard to copy, as when it has a tab, an invisible character or
 ## What's proved, and what's tested
 These are proved for every class:
 
-- A project or a student is accepted exactly when the name is new and isn't blank, and each choice names a different project that was added. It's stored as given, with the same capacity, or the same choices in the same order, and with the spaces around its name removed. Earlier entries are left alone, and a refusal changes nothing (src/roster.stet).
-- A minimum is accepted exactly when its project was added and it's from 1 to the capacity. It's stored as given, and nothing else changes (src/roster.stet).
-- Once the file is split into rows and cells, a student whose row ends with the word `any` is given their own choices first, in their order, and then every other project once. Any other student is given just their own choices (src/class_file.stet).
+- The library accepts a project or a student exactly when the name is new and isn't blank, and each of the student's choices names a different project that was added. It keeps the capacity or the ranking as given, and only trims the spaces around the name. Earlier entries are left alone, and a refusal changes nothing (src/roster.stet).
+- The library accepts a minimum exactly when its project was added and it's from 1 to the capacity. It's stored as given, and nothing else changes (src/roster.stet).
+- If a student's choices end with `any`, their ranking has their own choices first, in their order, and then every other project once. Anyone else's ranking has just their own choices (src/class_file.stet).
 - Every roster gets its odds and its lottery, with no panic and no endless loop (src/odds.stet, src/lottery.stet).
 - Every assignment that can be drawn respects the capacities, and gives each student at most one project, which they listed (src/lottery.stet).
 - The assignments' weights add up to 1, and give each student exactly their published chance of each project (src/lottery.stet).
 - Luck changes a team's size, or the number of students with no place, by at most one. Each is its average, rounded up or down (src/lottery.stet).
-- No draw puts anyone on a team that's smaller than its minimum, or in a closed project. Every draw gives each team, and the students with no place, one of the sizes that `team_sizes` or `unplaced_sizes` gave (src/lottery.stet).
-- If a draw leaves a student with no place, every open project that they list is full. For a ranking that ends with the word `any`, that's every open project (src/lottery.stet).
-- No open project is short, and only a project with a minimum of 2 or more closes. Reopening a closed one, alone or with others, would leave some project short (src/closing.stet).
-- Students with the same ranking have the same chances. No classmate is likelier than you to get one of your top choices, however many of them you count (src/odds.stet).
-- The chances follow the method: a student eats a project from when all that they prefer have run out until it runs out too or time is up, no more is eaten than there is, and a project runs out only if it's all been eaten. A closed project has no places, and any other has its capacity (src/eating.stet, src/closing.stet).
+- No draw puts anyone on a team that's smaller than its minimum, or in a closed project. Every draw gives each team, and the students with no place, one of the sizes that `team_sizes` or `unplaced_sizes` gave beforehand (src/lottery.stet).
+- If a draw leaves a student with no place, every open project that they list is full. For a ranking that ends with `any`, that's every open project (src/lottery.stet).
+- No open project is [short](#minimum-teams), and only a project with a minimum of 2 or more closes. Reopening a closed one, alone or with others, would leave some project short (src/closing.stet).
+- Students with the same ranking have the same chances. No classmate is likelier than you to get your first choice, or one of your top two, and so on (src/odds.stet).
+- The chances follow the probabilistic serial method. Everyone "eats" their favorite remaining project at the same speed, until they've had one place's worth or all their choices have run out. What you ate of a project is your chance of it. A closed project starts with no places, and any other with its capacity (src/eating.stet, src/closing.stet).
 - A draw's ticket is the one that the recipe above gives for the exact seed, and its places are those of the assignment that holds that ticket (src/draw.stet).
-- No index is out of range in the library or the command, and no number overflows, apart from a count that reaches 2^63. A caller has to pass the number of a student, project or assignment that exists, which is checked on every call.
+- In this project's own code, no index is out of range and no number overflows, apart from a count that reaches 2^63. A caller has to pass the number of a student, project or assignment that exists, which is checked on every call.
 
 The proofs stop here:
 
+- They start from names, numbers and choices that have already been read from the file. Reading those, which includes skipping blank cells, is only tested.
+- What they say of `any` doesn't hold in a class that has a project called Any. There the word adds no other projects, so a student who uses it can be left out while one has room.
 - They suppose that memory and the stack don't run out, and say nothing of how long a call takes.
-- They rely on Stet's packages for big numbers, SHA-256 and Unicode. Which names count as blank, as the same or as `any` is up to src/spelling.stet. That it ignores case, invisible characters, and how an accent or a gap between words was typed is only tested.
+- They rely on Stet's packages for big numbers, SHA-256 and Unicode, and don't rule out a panic in the packages that read the file and print the results.
+- They don't say which names count as blank, as the same or as `any` (src/spelling.stet). Ignoring case, invisible characters, and how an accent or a gap was typed is only tested. It's known to fail for the Turkish `ı` and `İ`, so `Yıldız` and `YILDIZ` are taken for two students (REVIEWS.md).
 - Picking a ticket isn't proved to end, since that depends on SHA-256's output. If that's as good as random, each try succeeds at least half the time, and all tickets are equally likely. The evenness is tested.
 - A chance is put in lowest terms by Stet's `gcd`, which isn't proved. That this loses nothing is checked on every call, and that the terms are the lowest is tested. Building the odds and the lottery doesn't use it.
 
@@ -142,7 +145,7 @@ These are only tested:
 - The order of the projects that `any` adds, that the word is accepted as a last choice and refused before another, and that it prints the same as typing the projects out.
 - That the order of the file's rows never changes the odds, or what closes.
 - That a class with no repeat keeps the same lottery from one version to the next, so that a published draw can be repeated. The tickets and places are pinned for 300 small classes, and for classes of 30, 150 and 1,000 students.
-- Reading the file and the command line, which reason a refusal gives, and all that's printed. test/audit.py checks the command's output for 1,000 students against a separate version in Python.
+- Reading the command line, which reason a refusal gives, and all that's printed. test/audit.py checks the command's output for 1,000 students against a separate version in Python.
 
 There's no limit on a class's size, but the lottery grows roughly with its square. With 100 projects and five choices each, a draw took 0.3 seconds for 1,000 students, and 38 seconds and 2.4 GB for 10,000. When everyone ranked all 100, it took 0.9 seconds for 1,000, and 7 seconds for 3,000, and 10,000 was stopped after 100 seconds and 4.7 GB. A ranking that ends with `any` costs about as much as a full one. With three choices each and then `any`, a draw took 0.6 seconds for 1,000 students, 5 seconds for 3,000, and 77 seconds and 13 GB for 10,000.
 
