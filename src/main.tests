@@ -101,6 +101,41 @@ test "draw uses the seed exactly as it's typed, and quotes it if it's hard to re
   })
 }
 
+const three_for_one_place: List<Text> = [
+  "project,Game,1",
+  "student,Ann,Game",
+  "student,Bo,Game",
+  "student,Cy,Game",
+]
+
+test "seeds that look alike are printed differently, and keep their winners" with scenarios {
+  dice = "4 1 6 2 5 3 3 6 1 2 4 6 5 1 3 2 6 4 5 2"
+  (seed, shown, ticket) = each<(Text, Text, Int)>(
+    (dice, dice, 1),
+    (dice + "\u{2800}", `"` + dice + `\u2800"`, 0),
+    (dice + "\u{2800}\u{2800}\u{2800}", `"` + dice + `\u2800\u2800\u2800"`, 2),
+    (dice + "\u{1d159}", `"` + dice + `\ud834\udd59"`, 0),
+    ("Caf\u{e9}", `"Caf\u00e9"`, 2),
+    ("Cafe\u{301}", `"Cafe\u0301"`, 1),
+  )
+  places = List.filled_by(3, student => if student == ticket { "Game      " } else { "(no place)" })
+  expected = """
+    Seed        {shown}
+    Ticket      {ticket}
+    Assignment  {ticket + 1} of 3
+
+    Student  Place       Choice      Chance  Exactly
+    Ann      {places[0]}  Game         33.3%  1/3
+                         (no place)   66.7%  2/3
+    Bo       {places[1]}  Game         33.3%  1/3
+                         (no place)   66.7%  2/3
+    Cy       {places[2]}  Game         33.3%  1/3
+                         (no place)   66.7%  2/3
+
+    """
+  check_command("draw --seed '{seed}'", three_for_one_place, CommandResult { stdout: expected })
+}
+
 test "there's no draw without a seed" with scenarios {
   with_tool(() => {
     expect run_command("draw class.csv")
