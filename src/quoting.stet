@@ -5,10 +5,14 @@ import ./spelling { visible_part }
 
 // Returns the seed as it is if retyping what's seen would give it back, and otherwise in quotes.
 pub fn seed(text: Str) -> Text {
+  claim is_printable_ascii(result.bytes)
+
   in_quotes = quote(text)
   has_plain_spacing = unicode.words(text).join(" ") == text
   if has_plain_spacing and in_quotes == "\"{text}\"" { text } else { in_quotes }
 }
+
+spec fn is_printable_ascii(text: [u8]) -> Bool { every byte in text { ' ' <= byte <= '~' } }
 
 // Quotes a name that a table would garble, or that could pass for several names, for a quoted one
 // or for "(no place)". Many scripts need joiners or wide spaces, so those aren't a reason to.

@@ -16,10 +16,28 @@ fn unquoted(shown: Str) -> Text {
   if shown.starts_with(`"`) { json.decode<Text>(shown) } else { shown }
 }
 
+// Only printable ASCII looks the same in every font. No two seeds can share a line that gives each
+// of them back.
+fn check_seed_line(seed: Str) {
+  line = of_draw(Lottery(Odds(roster_of([1], [[0], [0]]))), seed).lines()[0]
+  expect line.bytes.all(byte => byte is ' '..='~')
+  expect unquoted(as_seen(line.trim_prefix("Seed"))) == seed
+}
+
 test "whoever reads a draw can tell exactly what its seed was" (pieces: AwkwardText) {
-  seed = spell(pieces)
-  printed = of_draw(Lottery(Odds(roster_of([1], [[0], [0]]))), seed)
-  expect unquoted(as_seen(printed.lines()[0].trim_prefix("Seed"))) == seed
+  check_seed_line(spell(pieces))
+}
+
+test "every character can be read back from a seed" {
+  set_time_limit(120s)
+  for plane in 0..=16 {
+    var seed = ""
+    for code in plane * 0x10000..(plane + 1) * 0x10000 {
+      if Char.of(u32(code)) is some(char) { seed.push_char(char) }
+    }
+
+    check_seed_line(seed)
+  }
 }
 
 fn lottery_for(project: Str, students: [Text]) -> Lottery {
