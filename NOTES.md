@@ -14,7 +14,7 @@
 8. If my entry is valid, it's accepted, with my choices in the order that I gave them. A project keeps the capacity that it was given.
 9. Every class gets a lottery.
 10. Luck changes my team's size, or the number of us with no place, by at most one.
-11. I can tell from a draw exactly what its seed was.
+11. I can tell from a draw exactly what its seed was. The Seed line has only printable ASCII, and two different seeds never give the same line.
 12. However the gaps between the words of my name are typed, I can enter only once. The same goes for a project.
 13. My choice finds its project, however the gaps between its words are typed.
 14. No draw puts me on a team that's smaller than its minimum.

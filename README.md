@@ -108,7 +108,7 @@ The lottery deals N tickets, numbered from 0, to its assignments. Let B be the n
 2. Join the fewest unused digests that have B bits, read them as one big-endian number, and keep its lowest B bits.
 3. If that's below N, it's the winning ticket. Otherwise repeat step 2.
 
-If a seed would be hard to copy, as when it has a tab, an invisible character or a stray space, the draw prints it in quotes as a JSON string, such as `"Red\t7 "`. The seed is the text that the string stands for.
+A seed with any character outside printable ASCII is printed in quotes as a JSON string, with every such character escaped, as in `"Caf\u00e9"` or `"Red\t7"`. A seed with a stray space, a quote or a backslash is quoted too. The seed is the text that the string stands for, and it's used exactly as it was typed.
 
 ## What's proved, and what's tested
 These are proved for every class:
@@ -126,6 +126,7 @@ These are proved for every class:
 - Students with the same ranking have the same chances. No classmate is likelier than you to get your first choice, or one of your top two, and so on (src/odds.stet).
 - The chances follow the probabilistic serial method. Everyone "eats" their favorite remaining project at the same speed, until they've had one place's worth or all their choices have run out. What you ate of a project is your chance of it. A closed project starts with no places, and any other with its capacity (src/eating.stet, src/closing.stet).
 - A draw's ticket is the one that the recipe above gives for the exact seed, and its places are those of the assignment that holds that ticket (src/draw.stet).
+- A seed is written out in printable ASCII alone (src/quoting.stet). That the Seed line shows this text, and that the seed can be read back from it, so that no two seeds share a line, is only tested.
 - In this project's own code, no index is out of range and no number overflows, apart from a count that reaches 2^63. A caller has to pass the number of a student, project or assignment that exists, which is checked on every call.
 
 The proofs stop here:

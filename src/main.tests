@@ -84,7 +84,7 @@ test "draw uses the seed exactly as it's typed, and quotes it if it's hard to re
   (seed, shown, ticket) = each(
     ("Red 7", "Red 7", 38),
     ("07", "07", 95),
-    ("e\u{301}", "e\u{301}", 22),
+    ("e\u{301}", `"e\u0301"`, 22),
     (" Red 7", `" Red 7"`, 86),
     ("Red 7 ", `"Red 7 "`, 6),
     ("Red  7", `"Red \u00207"`, 9),

@@ -4,21 +4,24 @@ import unicode
 import ./spelling { visible_part }
 
 // Returns the seed as it is if retyping what's seen would give it back, and otherwise in quotes.
+// What looks alike depends on the font, so only printable ASCII is shown as itself.
 pub fn seed(text: Str) -> Text {
   claim is_printable_ascii(result.bytes)
 
-  in_quotes = quote(text)
+  in_quotes = quote(text, char => char is ' '..='~')
   has_plain_spacing = unicode.words(text).join(" ") == text
   if has_plain_spacing and in_quotes == "\"{text}\"" { text } else { in_quotes }
 }
 
-spec fn is_printable_ascii(text: [u8]) -> Bool { every byte in text { ' ' <= byte <= '~' } }
+spec fn is_printable_ascii(text: [u8]) -> Bool {
+  every byte in text { ' ' <= byte <= '~' }
+}
 
 // Quotes a name that a table would garble, or that could pass for several names, for a quoted one
 // or for "(no place)". Many scripts need joiners or wide spaces, so those aren't a reason to.
 pub fn name(text: Str) -> Text {
   is_misleading = text.has(';') or visible_part(text).get(0) is some('"' | '(')
-  if is_misleading or text.chars.any(is_garbled) { quote(text) } else { text }
+  if is_misleading or text.chars.any(is_garbled) { quote(text, can_be_seen) } else { text }
 }
 
 // `unicode.format_table` leaves out these three direction marks, and shows the rest as U+FFFD.
@@ -26,12 +29,15 @@ fn is_garbled(char: Char) -> Bool {
   char.is_unsafe_to_print() and char is not '\u{61c}' | '\u{200e}' | '\u{200f}'
 }
 
-// Returns a JSON string that has an escape for whatever can't be seen, such as a second space.
-fn quote(text: Str) -> Text {
+fn can_be_seen(char: Char) -> Bool {
+  unicode.is_printable(char) and not unicode.is_default_ignorable(char)
+}
+
+// Returns a JSON string that has an escape for a second space, and for whatever isn't plain.
+fn quote(text: Str, is_plain: fn(Char) -> Bool) -> Text {
   var quoted = ""
   for char in json.quote(text).chars {
-    is_hidden = not unicode.is_printable(char) or unicode.is_default_ignorable(char)
-    if is_hidden or (char == ' ' and quoted.ends_with(" ")) {
+    if not is_plain(char) or (char == ' ' and quoted.ends_with(" ")) {
       for unit in "{char}".to_utf16() { quoted.add(`\u` + Int(unit).hex(4)) }
     } else {
       quoted.push_char(char)
