@@ -283,6 +283,26 @@ test "names that only look alike are different students" with scenarios {
   check_command("odds", ["project,Game,4"] + students, CommandResult { stdout: expected })
 }
 
+test "a blank character can't make a second student or project, or a name" with scenarios {
+  blank = each("\u{2800}", "\u{fff9}")
+  start = "project,Game,1\nstudent,Ann,Game"
+  check_command(
+    "odds",
+    [start, "student,Ann{blank},Game", "student,Bo,Game"],
+    refusal("line 3: there's already a student called \"Ann{blank}\""),
+  )
+  check_command(
+    "odds",
+    [start, "project,Game{blank},1"],
+    refusal("line 3: there's already a project called \"Game{blank}\""),
+  )
+  check_command(
+    "odds",
+    [start, "student,\u{fff9}{blank},Game"],
+    refusal("line 3: a name can't be blank"),
+  )
+}
+
 const class_that_loses_game: List<Text> = [
   "project,Chat app,2",
   "project,Game,4,3",
