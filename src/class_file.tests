@@ -102,6 +102,16 @@ test "a file means what it looks like, wherever it has an invisible character" (
   }
 }
 
+test "a gap around a cell doesn't count, and a cell with only a gap is blank" (gap: Gap) {
+  rows: List<Text> = [
+    `"_","_"`,
+    `"_project_","_Chat_","_","_3_","_2_","_"`,
+    `"_project_","_Maps_","_1_"`,
+    `"_student_","_Ann_","_","_Maps_","_any_","_"`,
+  ]
+  expect outcome(rows.join("\n").replace("_", gap.spelling())) == "[3, 1] [2, 1] [[1, 0]]"
+}
+
 fn rows_of(class: Roster) -> List<Text> {
   var rows = class.projects.map(project => "project,{project.name},{project.capacity}")
   for at, minimum in class.minimums {

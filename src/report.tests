@@ -1,12 +1,16 @@
 import json
-import ./samples { AwkwardText, class_with_minimums, closed_by_hand, roster_of, spell }
+import ./samples {
+  AwkwardText, class_with_minimums, closed_by_hand, is_invisible, is_white_space, roster_of, spell,
+}
 
 // What someone would type after reading the text. They can't see invisible characters, count
 // spaces or tell one kind of space from another.
 fn as_seen(text: Str) -> Text {
   var seen = ""
   for char in text.chars {
-    if not unicode.is_default_ignorable(char) { seen.push_char(char) }
+    if not is_invisible(char) {
+      seen.push_char(if is_white_space(char) { ' ' } else { char })
+    }
   }
 
   unicode.words(seen).join(" ")

@@ -1,4 +1,4 @@
-import ./samples { Gap, invisible_char }
+import ./samples { Gap, invisible_char, is_invisible, is_white_space }
 
 fn two_projects() -> Roster {
   var roster = Roster.new()
@@ -39,7 +39,7 @@ test "a name that can't be seen is blank" {
 }
 
 test "any other character makes a different name" (char: Char) {
-  if unicode.is_default_ignorable(char) { return }
+  if is_invisible(char) { return }
   var roster = two_projects()
   roster.add_student("Ann", [])
   expect roster.add_student("An{char}n", []) succeeds
@@ -81,16 +81,34 @@ test "where a gap is counts, and an invisible character isn't one" (
   expect roster.add_student("Le{invisible_char(range, offset)}an", []) succeeds
 }
 
-test "a character is a gap exactly if Unicode calls it white space" {
-  var gaps = List<Int>()
-  for code in 0..=0xffff {
+test "a character is a gap, or invisible, exactly if it's listed as one" {
+  plane = each(0..=16)
+  var wrong = List<Text>()
+  for code in plane * 0x10000..(plane + 1) * 0x10000 {
     char = Char.of(u32(code)) else continue
-    if spelling.key("a{char}b") == spelling.key("a b") { gaps.push(code) }
+    key = spelling.key("a{char}b")
+    if (key == "a b", key == "ab") != (is_white_space(char), is_invisible(char)) {
+      wrong.push(code.hex(4))
+    }
   }
 
-  expect gaps.map(code => code.hex(2)).join(" ")
-    == "09 0a 0b 0c 0d 20 85 a0 1680 2000 2001 2002 2003 2004 2005 2006 2007 2008 2009 200a "
-      + "2028 2029 202f 205f 3000"
+  expect wrong == []
+}
+
+test "no gap or invisible character around a name makes another, and alone it's blank" (
+  gap: Gap,
+  range: u8,
+  offset: u16,
+) {
+  var roster = two_projects()
+  roster.add_student("Ann", [])
+  for blank in [gap.spelling(), "{invisible_char(range, offset)}"] {
+    expect roster.add_student("{blank}Ann", []) fails :duplicate_student(_)
+    expect roster.add_student("Ann{blank}", []) fails :duplicate_student(_)
+    expect roster.add_project("{blank}Chat{blank}", 1) fails :duplicate_project(_)
+    expect roster.add_student(blank, []) fails :blank_name
+    expect roster.add_project(blank, 1) fails :blank_name
+  }
 }
 
 test "a letter from another alphabet makes another name" {
