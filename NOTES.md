@@ -10,12 +10,12 @@
 4. Anyone who ranks the projects as I do has the same chances as I have.
 5. My chances are what I'd get if we all ate our favorite remaining project at the same speed, with no places in the closed ones.
 6. No classmate has a better chance than I have at my first choice, or at my top two, and so on.
-7. The same class and the same seed always give the same draw, and the draw favors no ticket. A class that was accepted keeps its odds, its lottery and its draws in later versions, unless it has a repeat.
+7. The same class and the same seed always give the same draw, and the draw favors no ticket. A class that was accepted keeps its odds, its lottery and its draws in later versions, unless it has a repeat, U+2800 or one of U+FFF9 to U+FFFB.
 8. If my entry is valid, it's accepted, with my choices in the order that I gave them. A project keeps the capacity that it was given.
 9. Every class gets a lottery.
 10. Luck changes my team's size, or the number of us with no place, by at most one.
 11. I can tell from a draw exactly what its seed was. The Seed line has only printable ASCII, and two different seeds never give the same line.
-12. However the gaps between the words of my name are typed, I can enter only once. The same goes for a project.
+12. However the gaps between the words of my name are typed, and whatever spaces or invisible characters I put around it, I can enter only once. The same goes for a project.
 13. My choice finds its project, however the gaps between its words are typed.
 14. No draw puts me on a team that's smaller than its minimum.
 15. A project doesn't stay closed if reopening just that one would leave no project short. An open project is short if its minimum is 2 or more, and everyone's chances of it add up to less.
@@ -28,7 +28,7 @@
 Rules 19 and 20 are about the word, and not about a project called Any.
 
 ## Other rules that a user would notice
-- Names that differ only in case, surrounding spaces, invisible characters or how an accent was typed are the same name. An invisible character doesn't split a run of white space, and alone it isn't a space. A name or a cell with nothing to see is blank.
+- Names that differ only in case, surrounding spaces, invisible characters or how an accent was typed are the same name. An invisible character doesn't split a run of white space, and alone it isn't a space.
 - A blank or repeated name, an unknown project or a project that's ranked twice is refused. The command stops at one such mistake, and gives its line.
 - An assignment is complete when it settles every student, with a project or with no place. Nobody is given or offered a project that they didn't list, even if it has room.
 - A ranking has no ties.

@@ -14,7 +14,9 @@ Write the class as a CSV file, such as examples/class.csv. A project has a capac
     student,Dee,Game,Chat app
     student,Eli,Game,Weather
 
-When names are compared, here and in the library, any run of white space counts as one space, including tabs, line breaks and no-break spaces. Case, invisible characters and how an accent was typed don't count. A repeated name is refused, and a name is printed as its own row spells it.
+When names are compared, here and in the library, any run of white space counts as one space, including tabs, line breaks, no-break spaces and U+2800, the blank Braille pattern. Case, invisible characters and how an accent was typed don't count. A repeated name is refused, and a name is printed as its own row spells it. A name or a cell with only white space and invisible characters is blank.
+
+Exactly these characters count as invisible: U+00AD, U+034F, U+061C, U+115F to U+1160, U+17B4 to U+17B5, U+180B to U+180F, U+200B to U+200F, U+202A to U+202E, U+2060 to U+206F, U+3164, U+FE00 to U+FE0F, U+FEFF, U+FFA0, U+FFF0 to U+FFFB, U+1BCA0 to U+1BCA3, U+1D173 to U+1D17A and U+E0000 to U+E0FFF. They're Unicode 17's default ignorable code points, and U+FFF9 to U+FFFB. **Any other character that isn't white space makes a different name, even if a font shows nothing for it,** as may happen with U+1D159.
 
 Other look-alikes are different names. `Le An`, `Lean`, `Le-An` and `Lê An` are four students, and a letter from another alphabet makes another name. The file can't tell whether they're one person, who would get a chance for each, so **check the names against your class list before you publish.**
 
@@ -145,7 +147,7 @@ These are only tested:
 - That closing a project gives the very same lottery as a capacity of 0, and that when a team has two sizes, both can be drawn.
 - The order of the projects that `any` adds, that the word is accepted as a last choice and refused before another, and that it prints the same as typing the projects out.
 - That the order of the file's rows never changes the odds, or what closes.
-- That a class with no repeat keeps the same lottery from one version to the next, so that a published draw can be repeated. The tickets and places are pinned for 300 small classes, and for classes of 30, 150 and 1,000 students.
+- That a class keeps the same lottery from one version to the next, so that a published draw can be repeated. The exceptions are a class with a repeat, and one with U+2800 or U+FFF9 to U+FFFB, which earlier versions took for visible characters. The tickets and places are pinned for 300 small classes, and for classes of 30, 150 and 1,000 students.
 - Reading the command line, which reason a refusal gives, and all that's printed. test/audit.py checks the command's output for 1,000 students against a separate version in Python.
 
 There's no limit on a class's size, but the lottery grows roughly with its square. With 100 projects and five choices each, a draw took 0.3 seconds for 1,000 students, and 38 seconds and 2.4 GB for 10,000. When everyone ranked all 100, it took 0.9 seconds for 1,000, and 7 seconds for 3,000, and 10,000 was stopped after 100 seconds and 4.7 GB. A ranking that ends with `any` costs about as much as a full one. With three choices each and then `any`, a draw took 0.6 seconds for 1,000 students, 5 seconds for 3,000, and 77 seconds and 13 GB for 10,000.
