@@ -303,6 +303,51 @@ test "a blank character can't make a second student or project, or a name" with 
   )
 }
 
+test "a Turkish name can't enter again in another case" with scenarios {
+  (name, again) = each(("Ayşe Yıldız", "AYŞE YILDIZ"), ("İpek", "ipek"), ("Sıla", "Sila"))
+  check_command(
+    "odds",
+    ["project,Game,1", "student,{name},Game", "student,{again},Game", "student,Bo,Game"],
+    refusal("line 3: there's already a student called \"{again}\""),
+  )
+}
+
+test "a choice finds its project in Turkish capitals, or with a blank character" with scenarios {
+  rows: List<Text> = [
+    "project,Chat app,1",
+    "project,Kitaplık,1",
+    "project,İlan,1",
+    "student,İpek,Chat\u{2800}app,KITAPLIK",
+    "student,Bo,Ch\u{fff9}at app,\u{2800},ilan",
+  ]
+  expected = """
+    Student  Choice    Chance  Exactly
+    İpek     Chat app   50.0%  1/2
+             Kitaplık   50.0%  1/2
+    Bo       Chat app   50.0%  1/2
+             İlan       50.0%  1/2
+
+    """
+  check_command("odds", rows, CommandResult { stdout: expected })
+}
+
+test "on a tie, a dotless i still sorts after a dotted one" with scenarios {
+  rows: List<Text> = [
+    "project,Sınav,2,2",
+    "project,Site,2,2",
+    "student,Ann,SINAV,SİTE",
+    "student,Bo,site,sınav",
+  ]
+  expected = """
+    Project     Listed  Minimum  Places  Team
+    Sınav       2       2        2       closed
+    Site        2       2        2       2
+    (no place)                           0
+
+    """
+  check_command("projects", rows, CommandResult { stdout: expected })
+}
+
 const class_that_loses_game: List<Text> = [
   "project,Chat app,2",
   "project,Game,4,3",
