@@ -46,6 +46,8 @@ test "on a full tie the name that sorts last closes, whichever row it's in" {
     ("\u{200b}a", "b"),
     ("z", "e\u{301}"),
     ("ß", "st"),
+    ("Site", "Sınav"),
+    ("iz", "İlan"),
     ("山", "\u{13a0}"),
     ("\u{ff41}", "\u{1f600}"),
   )

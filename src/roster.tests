@@ -111,6 +111,84 @@ test "no gap or invisible character around a name makes another, and alone it's 
   }
 }
 
+type Retyping = upper | lower | turkish_upper | turkish_lower | composed | decomposed
+
+table retyped(name: Str, retyping: Retyping) -> Text {
+  _ | :upper         => unicode.upper(name)
+  _ | :lower         => unicode.lower(name)
+  _ | :turkish_upper => unicode.upper(name.replace("i", "İ"))
+  _ | :turkish_lower => unicode.lower(unicode.nfc(name).replace("İ", "i").replace("I", "ı"))
+  _ | :composed      => unicode.nfc(name)
+  _ | :decomposed    => unicode.nfd(name)
+}
+
+fn check_same_name(name: Str, again: Str) {
+  var roster = Roster.new()
+  roster.add_project(name, 1)
+  roster.add_student(name, [again])
+  expect roster.add_student(again, []) fails :duplicate_student(_)
+  expect roster.add_project(again, 1) fails :duplicate_project(_)
+  expect roster.students == [Student { name, ranking: [0] }] and roster.projects[0].name == name
+}
+
+// Parts of a name whose case is hard to change, and marks that may fall on them.
+table NamePart   | spelling: Str {
+  small_i        | "i"
+  capital_i      | "I"
+  dotless_i      | "ı"
+  dotted_capital | "İ"
+  circumflex_i   | "î"
+  ligature       | "\u{fb01}"
+  sharp_s        | "ß"
+  sigma          | "Σ"
+  dot_above      | "\u{307}"
+  dot_below      | "\u{323}"
+  acute          | "\u{301}"
+  zero_width     | "\u{200b}"
+}
+
+test "however often a name is retyped in another case, it enters only once" (
+  parts: List<NamePart>,
+  retypings: List<Retyping>,
+) {
+  name = "A" + parts.map(each => each.spelling).join("")
+  var again = copy name
+  for retyping in retypings {
+    again = retyped(again, retyping)
+    check_same_name(name, again)
+  }
+}
+
+test "every letter is the same in its other cases" {
+  retyping = each(Retyping.all)
+  for code in 0..0x20000 {
+    char = Char.of(u32(code)) else continue
+    if unicode.is_upper(char) or unicode.is_lower(char) or unicode.lower_char(char) != char {
+      check_same_name("{char}", retyped("{char}", retyping))
+    }
+  }
+}
+
+test "the four kinds of i are one letter, however the dot was typed" {
+  spellings = ["i", "I", "ı", "İ", "i\u{307}", "I\u{307}", "ı\u{307}", "I\u{200b}\u{307}"]
+  accent = each("", "\u{301}", "\u{323}")
+  check_same_name("S{each(spellings)}{accent}la", "S{each(spellings)}{accent}la")
+}
+
+test "any other accent makes another name, and so does a dot on another letter" {
+  (name, other) = each(
+    ("Νίκος", "ΝΙΚΟΣ"),
+    ("Ali", "Alî"),
+    ("Alí", "Alì"),
+    ("Vi", "Vị"),
+    ("Iza", "Iża"),
+    ("Li a", "Li \u{307}a"),
+  )
+  var roster = Roster.new()
+  roster.add_student(name, [])
+  expect roster.add_student(other, []) succeeds
+}
+
 test "a letter from another alphabet makes another name" {
   var roster = Roster.new()
   roster.add_student("Ann", [])
@@ -167,4 +245,11 @@ test "projects that are listed equally often are added in the order of their nam
   roster.add_student("Ann", [])
   roster.complete_rankings([true])
   expect roster.spelled_rankings() == ["\u{200b}chat game Maps Quiz"]
+}
+
+test "a dotless i, and a capital with a dot, keep their own places in that order" {
+  var roster = with_projects(["Sınav", "Sİmge", "Sz", "Site"])
+  roster.add_student("Ann", [])
+  roster.complete_rankings([true])
+  expect roster.spelled_rankings() == ["Site Sİmge Sz Sınav"]
 }
