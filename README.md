@@ -18,6 +18,8 @@ When names are compared, here and in the library, any run of white space counts 
 
 Exactly these characters count as invisible: U+00AD, U+034F, U+061C, U+115F to U+1160, U+17B4 to U+17B5, U+180B to U+180F, U+200B to U+200F, U+202A to U+202E, U+2060 to U+206F, U+3164, U+FE00 to U+FE0F, U+FEFF, U+FFA0, U+FFF0 to U+FFFB, U+1BCA0 to U+1BCA3, U+1D173 to U+1D17A and U+E0000 to U+E0FFF. They're Unicode 17's default ignorable code points, and U+FFF9 to U+FFFB. **Any other character that isn't white space makes a different name, even if a font shows nothing for it,** as may happen with U+1D159.
 
+The file can't tell a name's language, so `I`, `i`, `İ` and `ı` are one letter, however the dot was typed. That makes `Yıldız` and `YILDIZ` one name, but also `Sıla` and `Sila`, who need something to tell them apart, such as a surname. A dropped accent still makes another name, as in `Νίκος` and `ΝΙΚΟΣ`.
+
 Other look-alikes are different names. `Le An`, `Lean`, `Le-An` and `Lê An` are four students, and a letter from another alphabet makes another name. The file can't tell whether they're one person, who would get a chance for each, so **check the names against your class list before you publish.**
 
 Then build the command and run it:
@@ -61,7 +63,7 @@ A project's row may end with a minimum, as in `project,Game,4,3`. It's a whole n
 
 Projects that can't reach their minimum close before the odds are published, and never by luck. The odds are worked out as if a closed project had no places. A project's average is the exact sum of everyone's chances of it. An open project is *short* if it has a minimum of 2 or more and its average is below that.
 
-1. While any project is short, close one, and work the odds out again. Close the short project that the fewest students list, at any rank. On a tie, take the smaller average, and then the name that sorts last by Unicode code point, in lower case and ignoring all else that doesn't count in a name.
+1. While any project is short, close one, and work the odds out again. Close the short project that the fewest students list, at any rank. On a tie, take the smaller average, and then the name that sorts last by Unicode code point, in lower case and ignoring all else that doesn't count in a name. But here `ı` is a letter of its own, and `İ` is `i` followed by U+0307, so `Site` sorts before `Sınav`.
 2. Then go once through the closed projects, from the last closed to the first. Reopen each one if, with it open, no project would be short.
 
 **The rule doesn't search for the best set of projects.** Closing others might have placed more students, or given more of them their favorites.
@@ -137,7 +139,7 @@ The proofs stop here:
 - What they say of `any` doesn't hold in a class that has a project called Any. There the word adds no other projects, so a student who uses it can be left out while one has room.
 - They suppose that memory and the stack don't run out, and say nothing of how long a call takes.
 - They rely on Stet's packages for big numbers, SHA-256 and Unicode, and don't rule out a panic in the packages that read the file and print the results.
-- They don't say which names count as blank, as the same or as `any` (src/spelling.stet). Ignoring case, invisible characters, and how an accent or a gap was typed is only tested. It's known to fail for the Turkish `ı` and `İ`, so `Yıldız` and `YILDIZ` are taken for two students (REVIEWS.md).
+- They don't say which names count as blank, as the same or as `any` (src/spelling.stet). Ignoring case (English or Turkish), invisible characters, and how an accent or a gap was typed is only tested.
 - Picking a ticket isn't proved to end, since that depends on SHA-256's output. If that's as good as random, each try succeeds at least half the time, and all tickets are equally likely. The evenness is tested.
 - A chance is put in lowest terms by Stet's `gcd`, which isn't proved. That this loses nothing is checked on every call, and that the terms are the lowest is tested. Building the odds and the lottery doesn't use it.
 

@@ -2,6 +2,7 @@
 import unicode
 
 const blank_braille: Char = '\u{2800}'
+const dot_above: Char = '\u{307}'
 
 // Leaves out the surrounding spaces, and invisible characters such as direction marks. The blank
 // Braille pattern becomes a space, though Unicode calls it a symbol.
@@ -21,13 +22,33 @@ fn is_invisible(char: Char) -> Bool {
   unicode.is_default_ignorable(char) or char is '\u{fff9}'..='\u{fffb}'
 }
 
-// Two names are the same if their keys are. Case doesn't count, nor how an accent was typed, and
-// any run of white space between words counts as one space.
+// Two names are the same if their keys are.
 pub fn key(name: Str) -> Text {
   // Trimming first shows the prover that a name keeps its key when it's stored.
-  folded = unicode.name_key(visible_part(unicode.trim(name)))
-  unicode.words(folded).join(" ")
+  with_plain_i(folded(unicode.trim(name)))
 }
 
-// Names sort by the code points of this. A key is in lower case already, except in Cherokee.
-pub fn sort_key(name: Str) -> Text { unicode.lower(key(name)) }
+// Names sort by the code points of this. It keeps the kinds of i apart, as published draws depend
+// on the order. A folded name is in lower case already, except in Cherokee.
+pub fn sort_key(name: Str) -> Text { unicode.lower(folded(name)) }
+
+// Case doesn't count, nor how an accent was typed, and any run of white space between words counts
+// as one space.
+fn folded(name: Str) -> Text {
+  unicode.words(unicode.name_key(visible_part(name))).join(" ")
+}
+
+// Turkish pairs I with ı and İ with i, and English I with i, so all four have to be one letter.
+// Folding has left İ as an i with a dot above, which may follow its other accents.
+fn with_plain_i(take folded_name: Text) -> Text {
+  if folded_name.bytes.is_ascii() { return folded_name }
+
+  var plain = "", is_on_i = false
+  for char in unicode.nfd(folded_name).chars {
+    if unicode.category(char) is not :nonspacing_mark { is_on_i = char is 'i' | 'ı' }
+    if is_on_i and char == dot_above { continue }
+    plain.push_char(if char == 'ı' { 'i' } else { char })
+  }
+
+  plain
+}
