@@ -348,6 +348,23 @@ test "on a tie, a dotless i still sorts after a dotted one" with scenarios {
   check_command("projects", rows, CommandResult { stdout: expected })
 }
 
+test "two exports that quote every cell can be joined" with scenarios {
+  rows: List<Text> = [
+    "\u{feff}\"project\",\"Game\",\"1\"\r",
+    "\u{feff}\"student\",\"Lee, Ann\",\"Game\"\r",
+    "\"student\",\"Bo\",\"Game\"\r",
+  ]
+  expected = """
+    Student   Choice      Chance  Exactly
+    Lee, Ann  Game         50.0%  1/2
+              (no place)   50.0%  1/2
+    Bo        Game         50.0%  1/2
+              (no place)   50.0%  1/2
+
+    """
+  check_command("odds", rows, CommandResult { stdout: expected })
+}
+
 const class_that_loses_game: List<Text> = [
   "project,Chat app,2",
   "project,Game,4,3",
