@@ -25,6 +25,55 @@ test "two exports can be joined, though each has a byte-order mark" {
   expect class.students == [Student { name: "Ann", ranking: [0] }]
 }
 
+// An export's rows, right and wrong. `#` stands for a number that keeps the names apart.
+table Row        | spelling: Str {
+  blank          | ""
+  plain          | "student,Ann #,Chat"
+  quoted         | `"student","Bo ""#""","Chat"`
+  two_lines      | "\"student\",\"Cy\n\u{feff}\"\"#\"\"\r\n\u{feff}\",\"Chat\""
+  unknown_choice | `"student","Dee","Chta"`
+  stray_quote    | `student,E"li`
+}
+
+// An export may be empty, so several marks can come before one row.
+data ExportedRow { row: Row, marks: MarkCount, ends_in_crlf: Bool }
+type MarkCount = Int where 0 <= it <= 2
+
+fn reading(file: Str) -> Text {
+  class = parse(file) catch mistake { return mistake.text() }
+  "{class.projects} {class.students}"
+}
+
+test "byte-order marks before any rows change neither the class, nor a mistake or its line" (
+  rows: List<ExportedRow>,
+) {
+  var plain = "", joined = ""
+  for at, ExportedRow { row, marks, ends_in_crlf } in rows {
+    line = row.spelling.replace("#", "{at}") + if ends_in_crlf { "\r\n" } else { "\n" }
+    plain.add(line)
+    joined.add("\u{feff}".repeat(marks) + line)
+  }
+
+  expect reading("{joined}project,Chat,1") == reading("{plain}project,Chat,1")
+}
+
+test "a byte-order mark inside a quoted cell is kept, even at the start of a line" {
+  expect parse("student,\"Ann\"\"\n\u{feff}Lee\"").students[0].name == "Ann\"\n\u{feff}Lee"
+}
+
+test "a quote is still stray after anything else, or after a mark in the middle of a row" {
+  row = each(
+    "student,\u{feff}\"Ann\"",
+    " \u{feff}\"student\",Ann",
+    "\u{feff} \"student\",Ann",
+    "\u{200b}\"student\",Ann",
+  )
+  expect parse("\u{feff}student,\"Bo\nLee\"\n{row}") fails Mistake {
+    line: 3,
+    problem: :bad_csv(:bare_quote),
+  }
+}
+
 fn complaint(second_line: Str) -> Text {
   _ = parse("project,Chat,1\n{second_line}\n") catch mistake { return mistake.text() }
   "accepted"
