@@ -35,6 +35,7 @@ Rules 19 and 20 are about the word, and not about a project called Any.
 - A ranking has no ties.
 - A capacity may be 0, a ranking may be empty, and so may the whole class.
 - The file is UTF-8, with commas and no header. Its rows may come in any order, and blank rows and blank cells after the name are skipped. So `project,Maps,,3` has three places and no minimum.
+- Several byte-order marks at the start of a row are all skipped, as an empty export may be among those that were joined. A mark inside a quoted cell stays in the cell.
 - A project with a capacity of 0 can't be given a minimum, so `project,NAME,0,1` is refused.
 - A project that nobody lists closes if its minimum is 2 or more. One with no minimum never closes, even if it has no places.
 - When a tie between short projects, or between those that `any` adds, comes down to their names, those are compared as they are for repeats, except that `i`, `İ` and `ı` stay apart. So `ß` sorts as `ss`, and an accented letter sorts as one character, however it was typed.

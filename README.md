@@ -14,6 +14,8 @@ Write the class as a CSV file, such as examples/class.csv. A project has a capac
     student,Dee,Game,Chat app
     student,Eli,Game,Weather
 
+Exports can be joined into one file, since a byte-order mark at the start of any row is skipped.
+
 When names are compared, here and in the library, any run of white space counts as one space, including tabs, line breaks, no-break spaces and U+2800, the blank Braille pattern. Case, invisible characters and how an accent was typed don't count. A repeated name is refused, and a name is printed as its own row spells it. A name or a cell with only white space and invisible characters is blank.
 
 Exactly these characters count as invisible: U+00AD, U+034F, U+061C, U+115F to U+1160, U+17B4 to U+17B5, U+180B to U+180F, U+200B to U+200F, U+202A to U+202E, U+2060 to U+206F, U+3164, U+FE00 to U+FE0F, U+FEFF, U+FFA0, U+FFF0 to U+FFFB, U+1BCA0 to U+1BCA3, U+1D173 to U+1D17A and U+E0000 to U+E0FFF. They're Unicode 17's default ignorable code points, and U+FFF9 to U+FFFB. **Any other character that isn't white space makes a different name, even if a font shows nothing for it,** as may happen with U+1D159.
@@ -135,7 +137,7 @@ These are proved for every class:
 
 The proofs stop here:
 
-- They start from names, numbers and choices that have already been read from the file. Reading those, which includes skipping blank cells, is only tested.
+- They start from names, numbers and choices that have already been read from the file. Reading those, which includes skipping blank cells and byte-order marks, is only tested.
 - What they say of `any` doesn't hold in a class that has a project called Any. There the word adds no other projects, so a student who uses it can be left out while one has room.
 - They suppose that memory and the stack don't run out, and say nothing of how long a call takes.
 - They rely on Stet's packages for big numbers, SHA-256 and Unicode, and don't rule out a panic in the packages that read the file and print the results.

@@ -68,7 +68,8 @@ spec fn StudentRow.volunteers(self, projects: [Project]) -> Bool {
 }
 
 pub fn parse(text: Str) -> Roster fails Mistake {
-  var class = Roster.new(), students = List<StudentRow>(), reader = csv.reader(text, ',')
+  unmarked = without_byte_order_marks(text)
+  var class = Roster.new(), students = List<StudentRow>(), reader = csv.reader(unmarked, ',')
   while next_row(edit reader) {
     line = reader.line
     cells = reader.row.map(cell => "{unicode.trim(cell)}")
@@ -88,6 +89,20 @@ pub fn parse(text: Str) -> Roster fails Mistake {
 
   add_students(edit class, students)
   class
+}
+
+// Joined exports have a mark where each one began, and the reader only skips the file's first. A
+// mark inside a quoted cell is part of that cell, even at the start of a line.
+fn without_byte_order_marks(text: Str) -> Text {
+  var unmarked = "", is_row_start = true, is_in_quotes = false
+  for char in text.chars {
+    if is_row_start and char == '\u{feff}' { continue }
+    unmarked.push_char(char)
+    if char == '"' { is_in_quotes = not is_in_quotes }
+    is_row_start = char == '\n' and not is_in_quotes
+  }
+
+  unmarked
 }
 
 fn add_students(edit class: Roster, rows: [StudentRow]) {
