@@ -1,7 +1,7 @@
 # Notes
 
 ## Open questions
-- What should `any` mean in a class that has a project called Any? Such a file was accepted before the word had a meaning, and rule 7 says that it keeps its draws. So there the word still names that project, at any rank, and adds no others. The instructor has to rename the project to offer the short form.
+None.
 
 ## Rules that always hold
 1. No draw puts more students in a project than it has places.
@@ -25,7 +25,7 @@
 19. If I end my ranking with `any`, my own choices come first, in my order, and every other project follows once. Those count as listed in every rule here.
 20. If I end my ranking with `any`, no draw leaves me without a place while an open project has room.
 
-Rules 19 and 20 are about the word, and not about a project called Any.
+Rules 19 and 20 are about the word, and not about a project called Any. In a class that has one, the word names that project, at any rank, and adds no others.
 
 ## Other rules that a user would notice
 - Names that differ only in case, surrounding spaces, invisible characters or how an accent was typed are the same name. An invisible character doesn't split a run of white space, and alone it isn't a space.
