@@ -12,11 +12,11 @@ pub data Plan { is_closed: List<Bool>, timeline: Timeline }
 
 pub spec fn Plan.follows_method(self, roster: Roster) -> Bool {
   @is_closed.size == roster.projects.size
-    and @timeline.follows_method(roster.students, places(roster, @is_closed))
+    and @timeline.follows_method(roster.students, open_capacities(roster, @is_closed))
 }
 
-// A closed project has no places.
-pub spec fn places(roster: Roster, is_closed: [Bool]) -> [Capacity] {
+// The capacities that the meal starts with, where a closed project's is 0.
+pub spec fn open_capacities(roster: Roster, is_closed: [Bool]) -> [Capacity] {
   claim result.size == roster.projects.size
   claim every at, project in roster.projects {
     result[at] == if is_closed.get(at) == true { 0 } else { project.capacity }
@@ -31,7 +31,7 @@ pub spec fn Plan.is_short(self, roster: Roster, project: Int) -> Bool {
   @is_closed.get(project) == false
     and roster.minimums.get(project) is some(minimum)
     and minimum >= 2
-    and eating.demand(roster.students, @timeline.closes, project)
+    and eating.demand(roster.students, @timeline.run_outs, project)
       < minimum * @timeline.ticks.value()
 }
 
@@ -69,24 +69,27 @@ pub fn settle(roster: Roster) -> Plan {
 
   listings = roster.listings()
   var plan = Plan.new(roster, List.filled(roster.projects.size, false))
-  var closed = List<Size>()
+  var closing_order = List<Size>()
   while plan.next_to_close(roster, listings) is some(project) {
     invariant plan.follows_method(roster)
-    invariant every each in closed { each < roster.projects.size and roster.minimums[each] >= 2 }
-    invariant every each, is_closed in plan.is_closed { closed.has(each) or not is_closed }
+    invariant every each in closing_order {
+      each < roster.projects.size and roster.minimums[each] >= 2
+    }
+
+    invariant every each, is_closed in plan.is_closed { closing_order.has(each) or not is_closed }
     decreases plan.is_closed.count(is_closed => not is_closed)
 
     plan = plan.changed(roster, project, is_closed: true)
-    closed.push(project)
+    closing_order.push(project)
   }
 
   // One pass is enough, as reopening a project never raises another's average.
-  for at, project in reverse closed {
+  for at, project in reverse closing_order {
     invariant plan.follows_method(roster) and not plan.leaves_short(roster)
     invariant every each, is_closed in plan.is_closed {
       if is_closed {
         roster.minimums[each] >= 2
-          and (closed[..at].has(each) or must_stay_closed(roster, plan.is_closed, each))
+          and (closing_order[..at].has(each) or must_stay_closed(roster, plan.is_closed, each))
       }
     }
 
@@ -123,9 +126,9 @@ fn Plan.changed(self, roster: Roster, project: Size, is_closed: Bool) -> Plan {
   claim result.follows_method(roster)
   claim result.is_closed == @is_closed.with_item_at(project, is_closed)
 
-  var closed = copy @is_closed
-  closed[project] = is_closed
-  Plan.new(roster, closed)
+  var flags = copy @is_closed
+  flags[project] = is_closed
+  Plan.new(roster, flags)
 }
 
 // Returns the short project that the rule closes first, or none if none is short.

@@ -1,7 +1,7 @@
 // The probabilistic serial method. For one unit of time, every student eats their favorite
 // remaining project, at a speed of one place per unit. What they eat of it is their chance of it.
 //
-// The result is the time at which each project closes, since a student's shares follow from those
+// The result is the time at which each project runs out, since a student's shares follow from those
 // times and their own ranking, and how much of it was eaten.
 import big { Nat }
 import ./fraction { Fraction }
@@ -10,52 +10,55 @@ import ./roster { Capacity, Student, ranks_only }
 
 part proofs/eating, proofs/ending, proofs/envy, proofs/plenty
 
-// Times are whole numbers of ticks, and the meal lasts `ticks` of them. A project closes when it
-// runs out, or else when the meal ends. One that closing.stet has closed just has no places here.
-pub data Timeline { ticks: Nat, closes: List<Nat>, eaten: List<Nat> }
+// Times are whole numbers of ticks, and the meal lasts `ticks` of them. A project that lasts for
+// the whole meal counts as running out at its end.
+pub data Timeline { ticks: Nat, run_outs: List<Nat>, eaten: List<Nat> }
 
-pub spec fn closing(closes: [Nat], project: Int) -> Int {
+pub spec fn run_out_time(run_outs: [Nat], project: Int) -> Int {
   claim result >= 0
 
-  if 0 <= project < closes.size { closes[project].value() } else { 0 }
+  if 0 <= project < run_outs.size { run_outs[project].value() } else { 0 }
 }
 
-// The time by which all of these projects have closed.
-pub spec fn finish(ranking: [Size], closes: [Nat]) -> Int {
+// The time by which all of these projects have run out.
+pub spec fn finish(ranking: [Size], run_outs: [Nat]) -> Int {
   claim result >= 0
-  claim every project in ranking { closing(closes, project) <= result }
+  claim every project in ranking { run_out_time(run_outs, project) <= result }
 
   last = ranking.last() else return 0
-  max(finish(ranking[..ranking.size - 1], closes), closing(closes, last))
+  max(finish(ranking[..ranking.size - 1], run_outs), run_out_time(run_outs, last))
 }
 
-// A student eats a project from when all that they prefer have closed, until it closes too.
-pub spec fn share(ranking: [Size], closes: [Nat], project: Int) -> Int {
-  claim 0 <= result <= finish(ranking, closes)
+// A student eats a project from when all that they prefer have run out, until it runs out too.
+pub spec fn share(ranking: [Size], run_outs: [Nat], project: Int) -> Int {
+  claim 0 <= result <= finish(ranking, run_outs)
   claim result == 0 or any choice in ranking { choice == project }
 
   last = ranking.last() else return 0
   preferred = ranking[..ranking.size - 1]
-  stay = max(closing(closes, last) - finish(preferred, closes), 0)
-  share(preferred, closes, project) + if last == project { stay } else { 0 }
+  stay = max(run_out_time(run_outs, last) - finish(preferred, run_outs), 0)
+  share(preferred, run_outs, project) + if last == project { stay } else { 0 }
 }
 
 // How much of a project the whole class eats.
-pub spec fn demand(students: [Student], closes: [Nat], project: Int) -> Int {
-  students.sum(student => share(student.ranking, closes, project))
+pub spec fn demand(students: [Student], run_outs: [Nat], project: Int) -> Int {
+  students.sum(student => share(student.ranking, run_outs, project))
 }
 
-// No more is eaten of a project than there is, and it closes early only if it has all been eaten.
-// One with no places closes at once.
+// No more is eaten of a project than there is, and it runs out early only if it has all been eaten.
+// One with a capacity of 0 runs out at once.
 pub spec fn Timeline.follows_method(self, students: [Student], capacities: [Capacity]) -> Bool {
   end = @ticks.value()
-  end > 0 and @closes.size == @eaten.size == capacities.size and every project, time in @closes {
-    time.value() <= end
-      and (capacities[project] > 0 or time.value() == 0)
-      and demand(students, @closes, project) == @eaten[project].value()
-      and demand(students, @closes, project) <= capacities[project] * end
-      and (time.value() == end or demand(students, @closes, project) == capacities[project] * end)
-  }
+  end > 0
+    and @run_outs.size == @eaten.size == capacities.size
+    and every project, time in @run_outs {
+      time.value() <= end
+        and (capacities[project] > 0 or time.value() == 0)
+        and demand(students, @run_outs, project) == @eaten[project].value()
+        and demand(students, @run_outs, project) <= capacities[project] * end
+        and (time.value() == end
+          or demand(students, @run_outs, project) == capacities[project] * end)
+    }
 }
 
 pub fn eat(students: [Student], capacities: [Capacity]) -> Timeline {
@@ -64,12 +67,12 @@ pub fn eat(students: [Student], capacities: [Capacity]) -> Timeline {
 
   var meal = Meal.new(students, capacities)
   while meal.now.compare(meal.ticks) < 0 {
-    // Every bit of each project is accounted for, at every closing.
+    // Every bit of each project is accounted for, each time that one runs out.
     invariant meal.is_in_step() and meal.is_balanced(students, capacities)
-    decreases meal.closings_to_come()
+    decreases meal.run_outs_to_come()
 
     eaters = count_eaters(students, meal.left)
-    wait = meal.time_to_next_closing(eaters)
+    wait = meal.time_to_next_run_out(eaters)
 
     spec coarse = meal
     meal.subdivide(wait.denominator)
@@ -92,36 +95,36 @@ pub fn eat(students: [Student], capacities: [Capacity]) -> Timeline {
       wait.numerator.value(),
       eaters,
     )
-    proof something_closes(students, coarse, earlier, meal, wait, eaters)
+    proof something_runs_out(students, coarse, earlier, meal, wait, eaters)
   }
 
   eaten = meal.eaten(students, capacities)
-  Timeline { ticks: meal.ticks, closes: meal.open_until, eaten }
+  Timeline { ticks: meal.ticks, run_outs: meal.served_until, eaten }
 }
 
 // Returns how many ticks a student with this ranking spends on the project.
 pub fn Timeline.time_spent(self, ranking: [Size], project: Size) -> Nat {
-  proved require ranks_only(ranking, @closes.size)
-  claim result.value() == share(ranking, @closes, project)
+  proved require ranks_only(ranking, @run_outs.size)
+  claim result.value() == share(ranking, @run_outs, project)
 
   var arrival = Nat.zero(), spent = Nat.zero()
   for rank, choice in ranking {
-    invariant arrival.value() == finish(ranking[..rank], @closes)
+    invariant arrival.value() == finish(ranking[..rank], @run_outs)
 
-    if @closes[choice].compare(arrival) <= 0 { continue }
-    if choice == project { spent = minus(@closes[choice], arrival) }
-    arrival = @closes[choice]
+    if @run_outs[choice].compare(arrival) <= 0 { continue }
+    if choice == project { spent = minus(@run_outs[choice], arrival) }
+    arrival = @run_outs[choice]
   }
 
   spent
 }
 
 // A meal in progress. `left` is what remains of each project, in ticks of one student's eating.
-type Meal { ticks: Nat, now: Nat, left: List<Nat>, open_until: List<Nat> }
+type Meal { ticks: Nat, now: Nat, left: List<Nat>, served_until: List<Nat> }
 
-// A project has been open until now if any of it is left.
+// A project has been served until now if any of it is left.
 spec fn Meal.is_in_step(self) -> Bool {
-  @ticks.value() > 0 and @left.size == @open_until.size and every project, time in @open_until {
+  @ticks.value() > 0 and @left.size == @served_until.size and every project, time in @served_until {
     if @left[project].value() > 0 {
       time.value() == @now.value()
     } else {
@@ -133,22 +136,23 @@ spec fn Meal.is_in_step(self) -> Bool {
 // What was eaten of each project and what's left of it add up to its capacity.
 spec fn Meal.is_balanced(self, students: [Student], capacities: [Capacity]) -> Bool {
   @left.size == capacities.size and every project, left in @left {
-    demand(students, @open_until, project) + left.value() == capacities[project] * @ticks.value()
-      and (capacities[project] > 0 or left.value() == 0 and closing(@open_until, project) == 0)
+    demand(students, @served_until, project) + left.value() == capacities[project] * @ticks.value()
+      and (capacities[project] > 0
+        or left.value() == 0 and run_out_time(@served_until, project) == 0)
   }
 }
 
 fn Meal.new(students: [Student], capacities: [Capacity]) -> Meal {
   claim result.is_in_step() and result.is_balanced(students, capacities) and result.now.value() == 0
 
-  open_until = List.filled(capacities.size, Nat.zero())
-  prove every project in 0..open_until.size { demand(students, open_until, project) == 0 }
+  served_until = List.filled(capacities.size, Nat.zero())
+  prove every project in 0..served_until.size { demand(students, served_until, project) == 0 }
 
   Meal {
     ticks: Nat.from_u64(1),
     now: Nat.zero(),
     left: capacities.map(capacity => Nat.from_u64(u64(capacity))),
-    open_until,
+    served_until,
   }
 }
 
@@ -156,7 +160,9 @@ fn Meal.new(students: [Student], capacities: [Capacity]) -> Meal {
 fn Meal.eaten(self, students: [Student], capacities: [Capacity]) -> List<Nat> {
   proved require @is_balanced(students, capacities)
   claim result.size == @left.size
-  claim every project, amount in result { amount.value() == demand(students, @open_until, project) }
+  claim every project, amount in result {
+    amount.value() == demand(students, @served_until, project)
+  }
 
   List.filled_by(@left.size, project => {
     minus(@ticks.mul(Nat.from_u64(u64(capacities[project]))), @left[project])
@@ -179,10 +185,10 @@ fn count_eaters(students: [Student], left: [Nat]) -> List<u64> {
 }
 
 // Returns the ticks until a project runs out or the meal ends, which may not be a whole number.
-fn Meal.time_to_next_closing(self, eaters: [u64]) -> Fraction {
+fn Meal.time_to_next_run_out(self, eaters: [u64]) -> Fraction {
   proved require @now.value() <= @ticks.value(), eaters.size == @left.size
   claim @lasts(result.numerator.value(), result.denominator.value(), eaters)
-  claim @closes_after(result.numerator.value(), result.denominator.value(), eaters)
+  claim @runs_out_after(result.numerator.value(), result.denominator.value(), eaters)
 
   var amount = minus(@ticks, @now), speed = Nat.from_u64(1)
   for project, left in @left {
@@ -198,18 +204,18 @@ fn Meal.time_to_next_closing(self, eaters: [u64]) -> Fraction {
 
   wait = Fraction.by_euclid(amount, speed)
   proof lasts_a_shorter_time(self, eaters, wait.numerator, wait.denominator, amount, speed)
-  proof closes_after_equal_time(self, eaters, wait, amount.value(), speed.value())
+  proof runs_out_after_equal_time(self, eaters, wait, amount.value(), speed.value())
   wait
 }
 
-// Splits each tick into `parts`, so that the next closing falls on a whole tick.
+// Splits each tick into `parts`, so that the next project runs out on a whole tick.
 fn Meal.subdivide(edit self, parts: Nat) {
   claim is_subdivided(old self, self, parts.value())
 
   @ticks = @ticks.mul(parts)
   @now = @now.mul(parts)
   @left = @left.map(amount => amount.mul(parts))
-  @open_until = @open_until.map(time => time.mul(parts))
+  @served_until = @served_until.map(time => time.mul(parts))
 }
 
 fn Meal.advance(edit self, duration: Nat, eaters: [u64]) {
@@ -223,6 +229,6 @@ fn Meal.advance(edit self, duration: Nat, eaters: [u64]) {
 
     if @left[project].is_zero() { continue }
     @left[project] = minus(@left[project], duration.mul(Nat.from_u64(eaters[project])))
-    @open_until[project] = @now
+    @served_until[project] = @now
   }
 }

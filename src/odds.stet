@@ -17,7 +17,7 @@ pub spec fn Odds.owed(self, student: Int, project: Int) -> Int {
   claim result >= 0
 
   if @roster.students.get(student) is some(found) {
-    eating.share(found.ranking, @plan.timeline.closes, project)
+    eating.share(found.ranking, @plan.timeline.run_outs, project)
   } else {
     0
   }
@@ -84,8 +84,8 @@ pub fn Odds.unplaced_tickets(self, student: Size) -> Nat {
     placed = placed.add(@tickets(student, project))
   }
 
-  proof eating.shares_add_up(@roster.students[student].ranking, @plan.timeline.closes)
-  proof eating.finishes_by(@roster.students[student].ranking, @plan.timeline.closes, @total())
+  proof eating.shares_add_up(@roster.students[student].ranking, @plan.timeline.run_outs)
+  proof eating.finishes_by(@roster.students[student].ranking, @plan.timeline.run_outs, @total())
   minus(@plan.timeline.ticks, placed)
 }
 
@@ -163,9 +163,9 @@ pub proof fn nobody_envies(odds: Odds, student: Size, classmate: Size, top: Size
   spec wanted = odds.roster.students[student].ranking[..top]
   claim odds.owed_among(classmate, wanted) <= odds.owed_among(student, wanted)
 
-  closes = odds.plan.timeline.closes
-  eating.eats_until_top_choices_close(odds.roster.students[student].ranking, closes, top)
-  eating.eats_only_while_open(odds.roster.students[classmate].ranking, closes, wanted)
+  run_outs = odds.plan.timeline.run_outs
+  eating.eats_until_top_choices_run_out(odds.roster.students[student].ranking, run_outs, top)
+  eating.eats_only_until_all_run_out(odds.roster.students[classmate].ranking, run_outs, wanted)
 }
 
 // How many tickets put the student in one of the wanted projects.
@@ -201,21 +201,21 @@ pub proof fn Odds.fills_choices_of_unplaced(self, student: Size, project: Size) 
   claim @closed_projects().has(project)
     or @owed_in_all(project) == @roster.projects[project].capacity * @total()
 
-  eating.shares_add_up(@roster.students[student].ranking, @plan.timeline.closes)
-  prove eating.closing(@plan.timeline.closes, project) < @total()
+  eating.shares_add_up(@roster.students[student].ranking, @plan.timeline.run_outs)
+  prove eating.run_out_time(@plan.timeline.run_outs, project) < @total()
   @owes_what_was_eaten(project)
 }
 
 proof fn Odds.owes_what_was_eaten(self, project: Int) {
   require 0 <= project < @roster.projects.size
 
-  spec closes = @plan.timeline.closes
-  claim @owed_in_all(project) == eating.demand(@roster.students, closes, project)
+  spec run_outs = @plan.timeline.run_outs
+  claim @owed_in_all(project) == eating.demand(@roster.students, run_outs, project)
   claim @owed_in_all(project) <= @roster.students.size * @total()
 
   prove every student in @roster.students {
-    eating.share(student.ranking, closes, project) <= @total()
+    eating.share(student.ranking, run_outs, project) <= @total()
   } by {
-    eating.finishes_by(student.ranking, closes, @total())
+    eating.finishes_by(student.ranking, run_outs, @total())
   }
 }

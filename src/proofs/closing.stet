@@ -28,11 +28,11 @@ proof fn reopening_helps_nobody(roster: Roster, before: Plan, after: Plan, short
   require after.closes_only(before.is_closed), before.is_short(roster, short)
   claim after.is_short(roster, short)
 
-  eating.more_places_bring_nobody(
+  eating.more_capacity_brings_nobody(
     roster.students,
-    places(roster, before.is_closed),
+    open_capacities(roster, before.is_closed),
     before.timeline,
-    places(roster, after.is_closed),
+    open_capacities(roster, after.is_closed),
     after.timeline,
     short,
     roster.minimums[short],

@@ -27,26 +27,27 @@ spec fn is_subdivided(before: Meal, after: Meal, parts: Int) -> Bool {
   after.ticks.value() == before.ticks.value() * parts
     and after.now.value() == before.now.value() * parts
     and is_scaled(before.left, after.left, parts)
-    and is_scaled(before.open_until, after.open_until, parts)
+    and is_scaled(before.served_until, after.served_until, parts)
 }
 
 spec fn has_advanced(before: Meal, after: Meal, duration: Int, eaters: [u64], at: Int) -> Bool {
   require 0 <= at < eaters.size, at < before.left.size, at < after.left.size
-  require at < before.open_until.size, at < after.open_until.size
+  require at < before.served_until.size, at < after.served_until.size
 
   if before.left[at].value() == 0 {
-    after.left[at].value() == 0 and after.open_until[at].value() == before.open_until[at].value()
+    after.left[at].value() == 0
+      and after.served_until[at].value() == before.served_until[at].value()
   } else {
     after.left[at].value() == before.left[at].value() - duration * eaters[at]
-      and after.open_until[at].value() == after.now.value()
+      and after.served_until[at].value() == after.now.value()
   }
 }
 
 spec fn is_advanced(before: Meal, after: Meal, duration: Int, eaters: [u64]) -> Bool {
   after.ticks == before.ticks
     and after.now.value() == before.now.value() + duration
-    and eaters.size == before.left.size == before.open_until.size
-    and eaters.size == after.left.size == after.open_until.size
+    and eaters.size == before.left.size == before.served_until.size
+    and eaters.size == after.left.size == after.served_until.size
     and every at in 0..eaters.size { has_advanced(before, after, duration, eaters, at) }
 }
 
@@ -65,10 +66,10 @@ proof fn subdividing_keeps_balance(
   claim counts_eaters(eaters, students, after.left)
 
   prove every project in 0..eaters.size {
-    demand(students, after.open_until, project) + after.left[project].value()
+    demand(students, after.served_until, project) + after.left[project].value()
       == capacities[project] * after.ticks.value()
   } by {
-    demand_scales(students, before.open_until, after.open_until, parts, project)
+    demand_scales(students, before.served_until, after.served_until, parts, project)
   }
 
   prove every student in students {
@@ -98,10 +99,10 @@ proof fn advancing_keeps_balance(
   claim after.is_in_step() and after.is_balanced(students, capacities)
 
   prove every project in 0..eaters.size {
-    demand(students, after.open_until, project) + after.left[project].value()
+    demand(students, after.served_until, project) + after.left[project].value()
       == capacities[project] * after.ticks.value()
   } by {
-    demand_grows(students, before, after.open_until, duration, project)
+    demand_grows(students, before, after.served_until, duration, project)
   }
 }
 
@@ -117,7 +118,7 @@ proof fn share_scales(ranking: [Size], before: [Nat], after: [Nat], factor: Int,
 
   if ranking.last() is some(last) {
     share_scales(ranking[..ranking.size - 1], before, after, factor, project)
-    prove closing(after, last) == factor * closing(before, last)
+    prove run_out_time(after, last) == factor * run_out_time(before, last)
   }
 }
 
@@ -145,25 +146,26 @@ proof fn demand_scales(
   )
 }
 
-// `later` has the meal's times, once the projects that are open have stayed so for `duration`.
+// `later` has the meal's times, once the projects that remain have been served for `duration`.
 spec fn Meal.runs_on(self, later: [Nat], duration: Int) -> Bool {
   duration >= 0 and @is_in_step() and later.size == @left.size and every at in 0..later.size {
-    later[at].value() == @open_until[at].value() + if @left[at].value() > 0 { duration } else { 0 }
+    later[at].value()
+      == @served_until[at].value() + if @left[at].value() > 0 { duration } else { 0 }
   }
 }
 
-// As time passes, a student gains only in their favorite of the projects that are open.
+// As time passes, a student gains only in their favorite of the projects that remain.
 proof fn share_grows(ranking: [Size], meal: Meal, later: [Nat], duration: Int, project: Int) {
   require meal.runs_on(later, duration), ranks_only(ranking, later.size)
   claim if favorite(ranking, meal.left) is none {
-    finish(ranking, later) == finish(ranking, meal.open_until) <= meal.now.value()
+    finish(ranking, later) == finish(ranking, meal.served_until) <= meal.now.value()
   } else {
-    finish(ranking, meal.open_until) == meal.now.value()
+    finish(ranking, meal.served_until) == meal.now.value()
       and finish(ranking, later) == meal.now.value() + duration
   }
 
   claim share(ranking, later, project)
-    == share(ranking, meal.open_until, project)
+    == share(ranking, meal.served_until, project)
       + if eats(ranking, meal.left, project) { duration } else { 0 }
 
   if ranking.size > 0 {
@@ -175,7 +177,7 @@ proof fn demand_grows(students: [Student], meal: Meal, later: [Nat], duration: I
   require meal.runs_on(later, duration)
   require every student in students { ranks_only(student.ranking, later.size) }
   claim demand(students, later, project)
-    == demand(students, meal.open_until, project)
+    == demand(students, meal.served_until, project)
       + duration * crowd_at(students, meal.left, project)
 
   if students.last() is some(last) {
@@ -195,9 +197,9 @@ proof fn favorite_is_first(ranking: [Size], left: [Nat], rank: Int) {
   }
 }
 
-pub proof fn finishes_by(ranking: [Size], closes: [Nat], end: Int) {
-  require end >= 0, every time in closes { time.value() <= end }
-  claim finish(ranking, closes) <= end
+pub proof fn finishes_by(ranking: [Size], run_outs: [Nat], end: Int) {
+  require end >= 0, every time in run_outs { time.value() <= end }
+  claim finish(ranking, run_outs) <= end
 }
 
 // Neither the meal nor any project that `eaters` covers ends in less than `amount / speed` ticks.
@@ -230,19 +232,19 @@ proof fn ratios_are_ordered(a: Int, b: Int, c: Int, d: Int, e: Int, f: Int) {
 }
 
 // A student's shares of all the projects add up to the time at which they stop eating.
-pub proof fn shares_add_up(ranking: [Size], closes: [Nat]) {
-  require ranks_only(ranking, closes.size)
-  claim range_list(0, closes.size).sum(project => share(ranking, closes, project))
-    == finish(ranking, closes)
+pub proof fn shares_add_up(ranking: [Size], run_outs: [Nat]) {
+  require ranks_only(ranking, run_outs.size)
+  claim range_list(0, run_outs.size).sum(project => share(ranking, run_outs, project))
+    == finish(ranking, run_outs)
 
   if ranking.last() is some(last) {
     preferred = ranking[..ranking.size - 1]
-    shares_add_up(preferred, closes)
+    shares_add_up(preferred, run_outs)
     sum_differs_at(
-      range_list(0, closes.size),
+      range_list(0, run_outs.size),
       last,
-      project => share(ranking, closes, project),
-      project => share(preferred, closes, project),
+      project => share(ranking, run_outs, project),
+      project => share(preferred, run_outs, project),
     )
   }
 }

@@ -1,58 +1,59 @@
 // Why nobody envies a classmate: a student eats from their top choices until the last of those
-// closes, and nobody can eat from them for longer than that.
+// runs out, and nobody can eat from them for longer than that.
 part of eating
 
-pub spec fn share_among(ranking: [Size], closes: [Nat], wanted: [Size]) -> Int {
-  range_list(0, closes.size).sum(project => share_if_wanted(ranking, closes, wanted, project))
+pub spec fn share_among(ranking: [Size], run_outs: [Nat], wanted: [Size]) -> Int {
+  range_list(0, run_outs.size).sum(project => share_if_wanted(ranking, run_outs, wanted, project))
 }
 
-pub spec fn share_if_wanted(ranking: [Size], closes: [Nat], wanted: [Size], project: Int) -> Int {
-  if wanted.any(each => each == project) { share(ranking, closes, project) } else { 0 }
+pub spec fn share_if_wanted(ranking: [Size], run_outs: [Nat], wanted: [Size], project: Int) -> Int {
+  if wanted.any(each => each == project) { share(ranking, run_outs, project) } else { 0 }
 }
 
 // What a ranking's last choice adds to the share.
-proof fn last_choice_adds(ranking: [Size], closes: [Nat], wanted: [Size]) {
-  require ranking.size > 0, ranks_only(ranking, closes.size)
+proof fn last_choice_adds(ranking: [Size], run_outs: [Nat], wanted: [Size]) {
+  require ranking.size > 0, ranks_only(ranking, run_outs.size)
 
   spec last = ranking[ranking.size - 1]
   spec preferred = ranking[..ranking.size - 1]
-  claim share_among(ranking, closes, wanted)
-    == share_among(preferred, closes, wanted)
-      + if wanted.has(last) { finish(ranking, closes) - finish(preferred, closes) } else { 0 }
+  claim share_among(ranking, run_outs, wanted)
+    == share_among(preferred, run_outs, wanted)
+      + if wanted.has(last) { finish(ranking, run_outs) - finish(preferred, run_outs) } else { 0 }
 
   sum_differs_at(
-    range_list(0, closes.size),
+    range_list(0, run_outs.size),
     last,
-    project => share_if_wanted(ranking, closes, wanted, project),
-    project => share_if_wanted(preferred, closes, wanted, project),
+    project => share_if_wanted(ranking, run_outs, wanted, project),
+    project => share_if_wanted(preferred, run_outs, wanted, project),
   )
 }
 
-pub proof fn eats_only_while_open(ranking: [Size], closes: [Nat], wanted: [Size]) {
-  require ranks_only(ranking, closes.size)
-  claim share_among(ranking, closes, wanted) <= min(finish(wanted, closes), finish(ranking, closes))
+pub proof fn eats_only_until_all_run_out(ranking: [Size], run_outs: [Nat], wanted: [Size]) {
+  require ranks_only(ranking, run_outs.size)
+  claim share_among(ranking, run_outs, wanted)
+    <= min(finish(wanted, run_outs), finish(ranking, run_outs))
 
   if ranking.size > 0 {
-    eats_only_while_open(ranking[..ranking.size - 1], closes, wanted)
-    last_choice_adds(ranking, closes, wanted)
+    eats_only_until_all_run_out(ranking[..ranking.size - 1], run_outs, wanted)
+    last_choice_adds(ranking, run_outs, wanted)
   }
 }
 
-pub proof fn eats_until_top_choices_close(ranking: [Size], closes: [Nat], top: Int) {
-  require ranks_only(ranking, closes.size), 0 <= top <= ranking.size
-  claim share_among(ranking, closes, ranking[..top]) >= finish(ranking[..top], closes)
+pub proof fn eats_until_top_choices_run_out(ranking: [Size], run_outs: [Nat], top: Int) {
+  require ranks_only(ranking, run_outs.size), 0 <= top <= ranking.size
+  claim share_among(ranking, run_outs, ranking[..top]) >= finish(ranking[..top], run_outs)
 
-  first_choices_add_up(ranking, closes, top, ranking.size)
+  first_choices_add_up(ranking, run_outs, top, ranking.size)
 }
 
-proof fn first_choices_add_up(ranking: [Size], closes: [Nat], top: Int, count: Int) {
-  require ranks_only(ranking, closes.size), 0 <= top <= ranking.size, 0 <= count <= ranking.size
+proof fn first_choices_add_up(ranking: [Size], run_outs: [Nat], top: Int, count: Int) {
+  require ranks_only(ranking, run_outs.size), 0 <= top <= ranking.size, 0 <= count <= ranking.size
   decreases count
-  claim share_among(ranking[..count], closes, ranking[..top])
-    >= finish(ranking[..min(count, top)], closes)
+  claim share_among(ranking[..count], run_outs, ranking[..top])
+    >= finish(ranking[..min(count, top)], run_outs)
 
   if count > 0 {
-    first_choices_add_up(ranking, closes, top, count - 1)
-    last_choice_adds(ranking[..count], closes, ranking[..top])
+    first_choices_add_up(ranking, run_outs, top, count - 1)
+    last_choice_adds(ranking[..count], run_outs, ranking[..top])
   }
 }

@@ -1,4 +1,4 @@
-// Why more places never send more students to a project that had room: with more to eat, nothing
+// Why more capacity never sends more students to a project that had room: with more to eat, nothing
 // runs out sooner, so nobody gets that far down their ranking sooner.
 part of eating
 
@@ -20,48 +20,49 @@ pub spec fn has_plenty(
 spec fn lags_until(lean: Timeline, rich: Timeline, time: Int) -> Bool {
   lean.ticks.value() > 0
     and rich.ticks.value() > 0
-    and lean.closes.size == rich.closes.size
-    and every project in 0..rich.closes.size {
-      closing(rich.closes, project) >= time or lead(lean, rich, project) <= 0
+    and lean.run_outs.size == rich.run_outs.size
+    and every project in 0..rich.run_outs.size {
+      run_out_time(rich.run_outs, project) >= time or lead(lean, rich, project) <= 0
     }
 }
 
 // How much longer the project lasts in the lean meal, on a clock that has the ticks of both.
 spec fn lead(lean: Timeline, rich: Timeline, project: Int) -> Int {
-  closing(lean.closes, project) * rich.ticks.value()
-    - closing(rich.closes, project) * lean.ticks.value()
+  run_out_time(lean.run_outs, project) * rich.ticks.value()
+    - run_out_time(rich.run_outs, project) * lean.ticks.value()
 }
 
 // How much more a student eats of the project in the lean meal, on the same clock.
 spec fn gain(lean: Timeline, rich: Timeline, ranking: [Size], project: Int) -> Int {
-  share(ranking, lean.closes, project) * rich.ticks.value()
-    - share(ranking, rich.closes, project) * lean.ticks.value()
+  share(ranking, lean.run_outs, project) * rich.ticks.value()
+    - share(ranking, rich.run_outs, project) * lean.ticks.value()
 }
 
 proof fn arrives_no_later(lean: Timeline, rich: Timeline, ranking: [Size], time: Int) {
   require lags_until(lean, rich, time)
-  claim finish(ranking, rich.closes) >= time
-    or finish(ranking, lean.closes) * rich.ticks.value()
-      <= finish(ranking, rich.closes) * lean.ticks.value()
+  claim finish(ranking, rich.run_outs) >= time
+    or finish(ranking, lean.run_outs) * rich.ticks.value()
+      <= finish(ranking, rich.run_outs) * lean.ticks.value()
 
   if ranking.last() is some(last) {
     arrives_no_later(lean, rich, ranking[..ranking.size - 1], time)
-    prove closing(rich.closes, last) >= time or lead(lean, rich, last) <= 0
+    prove run_out_time(rich.run_outs, last) >= time or lead(lean, rich, last) <= 0
   }
 }
 
 proof fn eats_no_less(lean: Timeline, rich: Timeline, ranking: [Size], project: Int) {
-  require lags_until(lean, rich, closing(rich.closes, project)), lead(lean, rich, project) >= 0
+  require lags_until(lean, rich, run_out_time(rich.run_outs, project)),
+    lead(lean, rich, project) >= 0
   claim gain(lean, rich, ranking, project)
-    >= if share(ranking, rich.closes, project) > 0 { lead(lean, rich, project) } else { 0 }
+    >= if share(ranking, rich.run_outs, project) > 0 { lead(lean, rich, project) } else { 0 }
 
   if ranking.last() is some(last) {
     preferred = ranking[..ranking.size - 1]
     eats_no_less(lean, rich, preferred, project)
     if last == project {
-      arrives_no_later(lean, rich, preferred, closing(rich.closes, project))
-      lean_stay = max(closing(lean.closes, project) - finish(preferred, lean.closes), 0)
-      rich_stay = max(closing(rich.closes, project) - finish(preferred, rich.closes), 0)
+      arrives_no_later(lean, rich, preferred, run_out_time(rich.run_outs, project))
+      lean_stay = max(run_out_time(lean.run_outs, project) - finish(preferred, lean.run_outs), 0)
+      rich_stay = max(run_out_time(rich.run_outs, project) - finish(preferred, rich.run_outs), 0)
       prove lean_stay * rich.ticks.value() - rich_stay * lean.ticks.value()
         >= if rich_stay > 0 { lead(lean, rich, project) } else { 0 }
     }
@@ -69,10 +70,11 @@ proof fn eats_no_less(lean: Timeline, rich: Timeline, ranking: [Size], project: 
 }
 
 proof fn class_eats_no_less(lean: Timeline, rich: Timeline, students: [Student], project: Int) {
-  require lags_until(lean, rich, closing(rich.closes, project)), lead(lean, rich, project) >= 0
-  claim demand(students, lean.closes, project) * rich.ticks.value()
-      - demand(students, rich.closes, project) * lean.ticks.value()
-    >= if demand(students, rich.closes, project) > 0 { lead(lean, rich, project) } else { 0 }
+  require lags_until(lean, rich, run_out_time(rich.run_outs, project)),
+    lead(lean, rich, project) >= 0
+  claim demand(students, lean.run_outs, project) * rich.ticks.value()
+      - demand(students, rich.run_outs, project) * lean.ticks.value()
+    >= if demand(students, rich.run_outs, project) > 0 { lead(lean, rich, project) } else { 0 }
 
   if students.last() is some(last) {
     class_eats_no_less(lean, rich, students[..students.size - 1], project)
@@ -96,7 +98,7 @@ proof fn nothing_runs_out_sooner(
   if time > 0 {
     nothing_runs_out_sooner(students, few, lean, many, rich, time - 1)
     prove every project in 0..few.size {
-      if closing(rich.closes, project) == time - 1 { lead(lean, rich, project) <= 0 }
+      if run_out_time(rich.run_outs, project) == time - 1 { lead(lean, rich, project) <= 0 }
     } by {
       runs_out_no_sooner(students, few, lean, many, rich, project)
     }
@@ -112,22 +114,22 @@ proof fn runs_out_no_sooner(
   project: Int,
 ) {
   require has_plenty(students, few, lean, many, rich), 0 <= project < few.size
-  require lags_until(lean, rich, closing(rich.closes, project))
+  require lags_until(lean, rich, run_out_time(rich.run_outs, project))
   claim lead(lean, rich, project) <= 0
 
   if lead(lean, rich, project) > 0 {
     class_eats_no_less(lean, rich, students, project)
-    prove closing(rich.closes, project) < rich.ticks.value()
+    prove run_out_time(rich.run_outs, project) < rich.ticks.value()
 
     // It ran out early in the rich meal, so all of it was eaten there.
-    prove demand(students, rich.closes, project) == many[project] * rich.ticks.value()
-    prove demand(students, lean.closes, project) <= many[project] * lean.ticks.value()
+    prove demand(students, rich.run_outs, project) == many[project] * rich.ticks.value()
+    prove demand(students, lean.run_outs, project) <= many[project] * lean.ticks.value()
   }
 }
 
-// If a project with room for `team` averages less than that, it still does with more places
+// If a project with room for `team` averages less than that, it still does with more capacity
 // anywhere.
-pub proof fn more_places_bring_nobody(
+pub proof fn more_capacity_brings_nobody(
   students: [Student],
   few: [Capacity],
   lean: Timeline,
@@ -137,12 +139,12 @@ pub proof fn more_places_bring_nobody(
   team: Int,
 ) {
   require has_plenty(students, few, lean, many, rich), 0 <= project < few.size
-  require team <= few[project], demand(students, lean.closes, project) < team * lean.ticks.value()
-  claim demand(students, rich.closes, project) < team * rich.ticks.value()
+  require team <= few[project], demand(students, lean.run_outs, project) < team * lean.ticks.value()
+  claim demand(students, rich.run_outs, project) < team * rich.ticks.value()
 
   // It had room to spare, so it lasted the whole of the lean meal.
-  prove closing(lean.closes, project) == lean.ticks.value()
+  prove run_out_time(lean.run_outs, project) == lean.ticks.value()
 
-  nothing_runs_out_sooner(students, few, lean, many, rich, closing(rich.closes, project))
+  nothing_runs_out_sooner(students, few, lean, many, rich, run_out_time(rich.run_outs, project))
   class_eats_no_less(lean, rich, students, project)
 }
