@@ -1,7 +1,26 @@
 // These tests run the real main on a simulated machine.
 import server/scenarios { CommandResult, run_command, start_command, write_file }
 
-const class = """
+// Runs a command line in a folder where class.csv holds the given text.
+fn fair_odds(arguments: Str, class: Str) -> CommandResult {
+  var ended = CommandResult {}
+  scenarios.run(main, autostart: false, () => {
+    write_file("class.csv", class)
+    ended = run_command(arguments)
+  })
+
+  ended
+}
+
+fn printed(output: Str) -> CommandResult { CommandResult { stdout: output } }
+
+fn refused(exit_code: u8, message: Str) -> CommandResult {
+  CommandResult { exit_code, stderr: "fair-odds: {message}\n" }
+}
+
+const every_command: List<Text> = ["projects", "odds", "lottery", "draw --seed 1"]
+
+const four_students = """
   project,Chat,1
   project,Maps,1
   student,Ann,Chat,Maps
@@ -9,10 +28,6 @@ const class = """
   student,Cy,Maps,Chat
   student,Dee
   """
-
-fn with_tool(scene: fn()) {
-  scenarios.run(main, autostart: false, files: [("class.csv", class)], scene)
-}
 
 test "odds shows each student's chances, in the order of their ranking" with scenarios {
   expected = """
@@ -28,9 +43,7 @@ test "odds shows each student's chances, in the order of their ranking" with sce
     Dee      (no place)  100.0%  1
 
     """
-  with_tool(() => {
-    expect run_command("odds class.csv") == CommandResult { stdout: expected }
-  })
+  expect fair_odds("odds class.csv", four_students) == printed(expected)
 }
 
 test "lottery lists the assignments with their chances and tickets" with scenarios {
@@ -51,9 +64,7 @@ test "lottery lists the assignments with their chances and tickets" with scenari
       (no place)  Cy; Dee
 
     """
-  with_tool(() => {
-    expect run_command("lottery class.csv") == CommandResult { stdout: expected }
-  })
+  expect fair_odds("lottery class.csv", four_students) == printed(expected)
 }
 
 test "draw shows each student their place beside their odds" with scenarios {
@@ -74,9 +85,7 @@ test "draw shows each student their place beside their odds" with scenarios {
     Dee      (no place)  (no place)  100.0%  1
 
     """
-  with_tool(() => {
-    expect run_command("draw class.csv --seed '4 1 6 2'") == CommandResult { stdout: expected }
-  })
+  expect fair_odds("draw class.csv --seed '4 1 6 2'", four_students) == printed(expected)
 }
 
 // The tickets were worked out in Python, from the recipe in README.md.
@@ -94,19 +103,16 @@ test "draw uses the seed exactly as it's typed, and quotes it if it's hard to re
     ("Red\u{a0}7", `"Red\u00a07"`, 16),
   )
   students = List.filled_by(97, student => "student,s{student},Chat\n")
-  with_tool(() => {
-    write_file("crowd.csv", "project,Chat,1\n{students.join("")}")
-    printed = run_command("draw crowd.csv --seed '{seed}'").stdout
-    expect printed.starts_with("Seed        {shown}\nTicket      {ticket}\n")
-  })
+  ended = fair_odds("draw class.csv --seed '{seed}'", "project,Chat,1\n{students.join("")}")
+  expect ended.stdout.starts_with("Seed        {shown}\nTicket      {ticket}\n")
 }
 
-const three_for_one_place: List<Text> = [
-  "project,Game,1",
-  "student,Ann,Game",
-  "student,Bo,Game",
-  "student,Cy,Game",
-]
+const three_for_one_place = """
+  project,Game,1
+  student,Ann,Game
+  student,Bo,Game
+  student,Cy,Game
+  """
 
 test "seeds that look alike are printed differently, and keep their winners" with scenarios {
   dice = "4 1 6 2 5 3 3 6 1 2 4 6 5 1 3 2 6 4 5 2"
@@ -133,89 +139,67 @@ test "seeds that look alike are printed differently, and keep their winners" wit
                          (no place)   66.7%  2/3
 
     """
-  check_command("draw --seed '{seed}'", three_for_one_place, CommandResult { stdout: expected })
+  expect fair_odds("draw class.csv --seed '{seed}'", three_for_one_place) == printed(expected)
 }
 
 test "there's no draw without a seed" with scenarios {
-  with_tool(() => {
-    expect run_command("draw class.csv")
-      == CommandResult { exit_code: 2, stderr: "fair-odds: --seed is needed (see --help)\n" }
-    expect run_command("draw class.csv --seed='{each("", "  ")}'")
-      == CommandResult { exit_code: 2, stderr: "fair-odds: --seed: can't be blank (see --help)\n" }
-  })
+  expect fair_odds("draw class.csv", four_students) == refused(2, "--seed is needed (see --help)")
+  expect fair_odds("draw class.csv --seed='{each("", "  ")}'", four_students)
+    == refused(2, "--seed: can't be blank (see --help)")
 }
 
 test "every command takes an empty class, and lets no name control the terminal" with scenarios {
-  command = each("projects", "odds", "lottery", "draw --seed 1")
-  contents = each("", "project,A\u{1b}[2J,1\nstudent,B\u{1b}[2J,A\u{1b}[2J")
-  with_tool(() => {
-    write_file("odd.csv", contents)
-    ended = run_command("{command} odd.csv")
-    expect ended.exit_code == 0 and not ended.stdout.contains("\u{1b}")
-  })
+  class = each("", "project,A\u{1b}[2J,1\nstudent,B\u{1b}[2J,A\u{1b}[2J")
+  ended = fair_odds("{each(every_command)} class.csv", class)
+  expect ended.exit_code == 0 and not ended.stdout.contains("\u{1b}")
 }
 
 test "a mistake in the class exits with 1, and a file that can't be read with 2" with scenarios {
-  with_tool(() => {
-    write_file("typo.csv", "{class}\nstudent,Eli,Mpas")
-    expect run_command("odds typo.csv") == CommandResult {
-      exit_code: 1,
-      stderr: "fair-odds: line 7: there's no project called \"Mpas\"\n",
-    }
-
-    expect run_command("odds x")
-      == CommandResult { exit_code: 2, stderr: "fair-odds: \"x\": no such file or folder\n" }
-  })
+  expect fair_odds("odds class.csv", "{four_students}\nstudent,Eli,Mpas")
+    == refused(1, `line 7: there's no project called "Mpas"`)
+  expect fair_odds("odds x", four_students) == refused(2, `"x": no such file or folder`)
 }
 
 test "a reader that goes away ends the tool with 141" with scenarios {
-  with_tool(() => {
+  scenarios.run(main, autostart: false, files: [("class.csv", four_students)], () => {
     process = start_command("odds class.csv")
     process.close_output()
     expect process.wait_for_exit(1m) == 141
   })
 }
 
-fn check_command(command: Str, rows: [Text], expected: CommandResult) {
-  with_tool(() => {
-    write_file("names.csv", "{rows.join("\n")}\n")
-    expect run_command("{command} names.csv") == expected
-  })
-}
-
-fn refusal(message: Str) -> CommandResult {
-  CommandResult { exit_code: 1, stderr: "fair-odds: {message}\n" }
-}
-
 test "a student can't enter again with another gap in their name" with scenarios {
   again = each("Ann\u{a0}Lee", "Ann  Lee", "Ann\tLee", "ANN \u{200b} lee")
-  start = "project,Chat app,1\nstudent,Ann Lee,Chat app"
-  repeat = "student,{again},Chat app"
+  start = "project,Chat app,1\nstudent,Ann Lee,Chat app\n"
+  repeat = "student,{again},Chat app\n"
+  classmate = "student,Bo,Chat app\n"
   reason = "there's already a student called \"{again}\""
-  check_command("odds", [start, repeat, "student,Bo,Chat app"], refusal("line 3: {reason}"))
-  check_command("odds", [start, "student,Bo,Chat app", repeat], refusal("line 4: {reason}"))
+  expect fair_odds("odds class.csv", start + repeat + classmate) == refused(1, "line 3: {reason}")
+  expect fair_odds("odds class.csv", start + classmate + repeat) == refused(1, "line 4: {reason}")
 }
 
 test "a project can't be entered or ranked again with another gap in its name" with scenarios {
-  check_command(
-    "odds",
-    ["project,Chat app,1", "project,Chat  app,1", "student,Ann,Chat app", "student,Bo,Chat  app"],
-    refusal(`line 2: there's already a project called "Chat  app"`),
-  )
-  check_command(
-    "odds",
-    ["project,Chat app,1", "student,Ann,Chat app,Chat\u{3000}app"],
-    refusal("line 2: \"Chat\u{3000}app\" is ranked twice"),
-  )
+  entered_twice = """
+    project,Chat app,1
+    project,Chat  app,1
+    student,Ann,Chat app
+    student,Bo,Chat  app
+    """
+  expect fair_odds("odds class.csv", entered_twice)
+    == refused(1, `line 2: there's already a project called "Chat  app"`)
+
+  ranked_twice = "project,Chat app,1\nstudent,Ann,Chat app,Chat\u{3000}app\n"
+  expect fair_odds("odds class.csv", ranked_twice)
+    == refused(1, "line 2: \"Chat\u{3000}app\" is ranked twice")
 }
 
 test "a choice finds its project across a no-break space, a tab or a line break" with scenarios {
-  rows: List<Text> = [
-    "project,Chat app,1",
-    "student,Ann,Chat\u{a0}app",
-    "student,Bo,chat \tapp",
-    "student,Cy,\"Chat\napp\"",
-  ]
+  class = """
+    project,Chat app,1
+    student,Ann,Chat\u{a0}app
+    student,Bo,chat \tapp
+    student,Cy,"Chat\napp"
+    """
   expected = """
     Student  Choice      Chance  Exactly
     Ann      Chat app     33.3%  1/3
@@ -226,26 +210,26 @@ test "a choice finds its project across a no-break space, a tab or a line break"
              (no place)   66.7%  2/3
 
     """
-  check_command("odds", rows, CommandResult { stdout: expected })
+  expect fair_odds("odds class.csv", class) == printed(expected)
 }
 
 test "a name is printed with the gaps that its own row has" with scenarios {
-  rows: List<Text> = ["project,Chat  app,1", "student,Ann\u{a0}Lee,Chat app"]
+  class = "project,Chat  app,1\nstudent,Ann\u{a0}Lee,Chat app\n"
   expected = "Student  Choice     Chance  Exactly\nAnn\u{a0}Lee  Chat  app  100.0%  1\n"
-  check_command("odds", rows, CommandResult { stdout: expected })
+  expect fair_odds("odds class.csv", class) == printed(expected)
 }
 
 test "the gaps in a choice don't change the draw" with scenarios {
-  rows: List<Text> = [
-    "project,Chat app,1",
-    "project,Game,2",
-    "project,Weather,2",
-    "student,Ann,Chat app,Game,Weather",
-    "student,Bo,Chat{each(" ", "\u{a0}")}app,Game,Weather",
-    "student,Cy,Chat app,Weather",
-    "student,Dee,Game,Chat{each(" ", "  ")}app",
-    "student,Eli,Game,Weather",
-  ]
+  class = """
+    project,Chat app,1
+    project,Game,2
+    project,Weather,2
+    student,Ann,Chat app,Game,Weather
+    student,Bo,Chat{each(" ", "\u{a0}")}app,Game,Weather
+    student,Cy,Chat app,Weather
+    student,Dee,Game,Chat{each(" ", "  ")}app
+    student,Eli,Game,Weather
+    """
   expected = """
     Seed        7
     Ticket      0
@@ -267,11 +251,17 @@ test "the gaps in a choice don't change the draw" with scenarios {
                        Weather      33.3%  1/3
 
     """
-  check_command("draw --seed 7", rows, CommandResult { stdout: expected })
+  expect fair_odds("draw class.csv --seed 7", class) == printed(expected)
 }
 
 test "names that only look alike are different students" with scenarios {
-  students = ["Le An", "Lean", "Le-An", "Lê An"].map(name => "student,{name},Game")
+  class = """
+    project,Game,4
+    student,Le An,Game
+    student,Lean,Game
+    student,Le-An,Game
+    student,Lê An,Game
+    """
   expected = """
     Student  Choice  Chance  Exactly
     Le An    Game    100.0%  1
@@ -280,46 +270,35 @@ test "names that only look alike are different students" with scenarios {
     Lê An    Game    100.0%  1
 
     """
-  check_command("odds", ["project,Game,4"] + students, CommandResult { stdout: expected })
+  expect fair_odds("odds class.csv", class) == printed(expected)
 }
 
 test "a blank character can't make a second student or project, or a name" with scenarios {
   blank = each("\u{2800}", "\u{fff9}")
-  start = "project,Game,1\nstudent,Ann,Game"
-  check_command(
-    "odds",
-    [start, "student,Ann{blank},Game", "student,Bo,Game"],
-    refusal("line 3: there's already a student called \"Ann{blank}\""),
-  )
-  check_command(
-    "odds",
-    [start, "project,Game{blank},1"],
-    refusal("line 3: there's already a project called \"Game{blank}\""),
-  )
-  check_command(
-    "odds",
-    [start, "student,\u{fff9}{blank},Game"],
-    refusal("line 3: a name can't be blank"),
-  )
+  start = "project,Game,1\nstudent,Ann,Game\n"
+  expect fair_odds("odds class.csv", "{start}student,Ann{blank},Game\nstudent,Bo,Game\n")
+    == refused(1, "line 3: there's already a student called \"Ann{blank}\"")
+  expect fair_odds("odds class.csv", "{start}project,Game{blank},1\n")
+    == refused(1, "line 3: there's already a project called \"Game{blank}\"")
+  expect fair_odds("odds class.csv", "{start}student,\u{fff9}{blank},Game\n")
+    == refused(1, "line 3: a name can't be blank")
 }
 
 test "a Turkish name can't enter again in another case" with scenarios {
   (name, again) = each(("Ayşe Yıldız", "AYŞE YILDIZ"), ("İpek", "ipek"), ("Sıla", "Sila"))
-  check_command(
-    "odds",
-    ["project,Game,1", "student,{name},Game", "student,{again},Game", "student,Bo,Game"],
-    refusal("line 3: there's already a student called \"{again}\""),
-  )
+  class = "project,Game,1\nstudent,{name},Game\nstudent,{again},Game\nstudent,Bo,Game\n"
+  expect fair_odds("odds class.csv", class)
+    == refused(1, "line 3: there's already a student called \"{again}\"")
 }
 
 test "a choice finds its project in Turkish capitals, or with a blank character" with scenarios {
-  rows: List<Text> = [
-    "project,Chat app,1",
-    "project,Kitaplık,1",
-    "project,İlan,1",
-    "student,İpek,Chat\u{2800}app,KITAPLIK",
-    "student,Bo,Ch\u{fff9}at app,\u{2800},ilan",
-  ]
+  class = """
+    project,Chat app,1
+    project,Kitaplık,1
+    project,İlan,1
+    student,İpek,Chat\u{2800}app,KITAPLIK
+    student,Bo,Ch\u{fff9}at app,\u{2800},ilan
+    """
   expected = """
     Student  Choice    Chance  Exactly
     İpek     Chat app   50.0%  1/2
@@ -328,16 +307,16 @@ test "a choice finds its project in Turkish capitals, or with a blank character"
              İlan       50.0%  1/2
 
     """
-  check_command("odds", rows, CommandResult { stdout: expected })
+  expect fair_odds("odds class.csv", class) == printed(expected)
 }
 
 test "on a tie, a dotless i still sorts after a dotted one" with scenarios {
-  rows: List<Text> = [
-    "project,Sınav,2,2",
-    "project,Site,2,2",
-    "student,Ann,SINAV,SİTE",
-    "student,Bo,site,sınav",
-  ]
+  class = """
+    project,Sınav,2,2
+    project,Site,2,2
+    student,Ann,SINAV,SİTE
+    student,Bo,site,sınav
+    """
   expected = """
     Project     Listed  Minimum  Places  Team
     Sınav       2       2        2       closed
@@ -345,15 +324,16 @@ test "on a tie, a dotless i still sorts after a dotted one" with scenarios {
     (no place)                           0
 
     """
-  check_command("projects", rows, CommandResult { stdout: expected })
+  expect fair_odds("projects class.csv", class) == printed(expected)
 }
 
 test "two exports that quote every cell can be joined" with scenarios {
-  rows: List<Text> = [
-    "\u{feff}\"project\",\"Game\",\"1\"\r",
-    "\u{feff}\"student\",\"Lee, Ann\",\"Game\"\r",
-    "\"student\",\"Bo\",\"Game\"\r",
-  ]
+  class = """
+    \u{feff}"project","Game","1"\r
+    \u{feff}"student","Lee, Ann","Game"\r
+    "student","Bo","Game"\r
+
+    """
   expected = """
     Student   Choice      Chance  Exactly
     Lee, Ann  Game         50.0%  1/2
@@ -362,20 +342,20 @@ test "two exports that quote every cell can be joined" with scenarios {
               (no place)   50.0%  1/2
 
     """
-  check_command("odds", rows, CommandResult { stdout: expected })
+  expect fair_odds("odds class.csv", class) == printed(expected)
 }
 
-const class_that_loses_game: List<Text> = [
-  "project,Chat app,2",
-  "project,Game,4,3",
-  "project,Maps,4,3",
-  "student,Ann,Chat app,Game",
-  "student,Bo,Chat app,Game",
-  "student,Cy,Chat app,Maps",
-  "student,Dee,Game,Maps",
-  "student,Eli,Maps,Game",
-  "student,Fay,Maps",
-]
+const class_that_loses_game = """
+  project,Chat app,2
+  project,Game,4,3
+  project,Maps,4,3
+  student,Ann,Chat app,Game
+  student,Bo,Chat app,Game
+  student,Cy,Chat app,Maps
+  student,Dee,Game,Maps
+  student,Eli,Maps,Game
+  student,Fay,Maps
+  """
 
 test "draw begins with what closed, which stays in each student's list" with scenarios {
   expected = """
@@ -401,19 +381,19 @@ test "draw begins with what closed, which stays in each student's list" with sce
     Fay      Maps      Maps        100.0%  1
 
     """
-  check_command("draw --seed 7", class_that_loses_game, CommandResult { stdout: expected })
+  expect fair_odds("draw class.csv --seed 7", class_that_loses_game) == printed(expected)
 }
 
 test "odds begins with what closed" with scenarios {
-  rows: List<Text> = [
-    "project,Game,3,3",
-    "project,Maps,3,3",
-    "project,Weather,1",
-    "student,Ann,Game,Maps",
-    "student,Bo,Game,Maps",
-    "student,Cy,Maps,Game",
-    "student,Dee,Weather,Maps",
-  ]
+  class = """
+    project,Game,3,3
+    project,Maps,3,3
+    project,Weather,1
+    student,Ann,Game,Maps
+    student,Bo,Game,Maps
+    student,Cy,Maps,Game
+    student,Dee,Weather,Maps
+    """
   expected = """
     Closed: Game
 
@@ -428,17 +408,17 @@ test "odds begins with what closed" with scenarios {
              Maps       0.0%  0
 
     """
-  check_command("odds", rows, CommandResult { stdout: expected })
+  expect fair_odds("odds class.csv", class) == printed(expected)
 }
 
 test "lottery begins with what closed, in the file's order" with scenarios {
-  rows: List<Text> = [
-    "project,Weather,3,2",
-    "project,Quiz,2,2",
-    "project,maps,2,2",
-    "student,Ann,Quiz,maps",
-    "student,Bo,maps,Quiz",
-  ]
+  class = """
+    project,Weather,3,2
+    project,Quiz,2,2
+    project,maps,2,2
+    student,Ann,Quiz,maps
+    student,Bo,maps,Quiz
+    """
   expected = """
     Closed: Weather; Quiz
 
@@ -446,22 +426,16 @@ test "lottery begins with what closed, in the file's order" with scenarios {
       maps  Ann; Bo
 
     """
-  check_command("lottery", rows, CommandResult { stdout: expected })
+  expect fair_odds("lottery class.csv", class) == printed(expected)
 }
 
 test "every command refuses a minimum that isn't from 1 to the capacity" with scenarios {
-  command = each("projects", "odds", "lottery", "draw --seed 1")
+  arguments = "{each(every_command)} class.csv"
   rule = "a minimum must be a whole number from 1 to the capacity"
-  check_command(
-    command,
-    ["project,Game,4,4", "project,Maps,3,4", "student,Ann,Game"],
-    refusal("line 2: {rule} of 3, and \"4\" isn't"),
-  )
-  check_command(
-    command,
-    ["project,Maps,1,000", "student,Ann,Maps"],
-    refusal("line 1: {rule} of 1, and \"000\" isn't"),
-  )
+  expect fair_odds(arguments, "project,Game,4,4\nproject,Maps,3,4\nstudent,Ann,Game\n")
+    == refused(1, "line 2: {rule} of 3, and \"4\" isn't")
+  expect fair_odds(arguments, "project,Maps,1,000\nstudent,Ann,Maps\n")
+    == refused(1, "line 1: {rule} of 1, and \"000\" isn't")
 }
 
 test "projects shows each team's sizes, and what closed" with scenarios {
@@ -473,18 +447,18 @@ test "projects shows each team's sizes, and what closed" with scenarios {
     (no place)                           0 or 1
 
     """
-  check_command("projects", class_that_loses_game, CommandResult { stdout: expected })
+  expect fair_odds("projects class.csv", class_that_loses_game) == printed(expected)
 }
 
 test "projects shows a project that reopened" with scenarios {
-  rows: List<Text> = [
-    "project,Quiz,3,2",
-    "project,Robot,5,4",
-    "student,Ann,Quiz",
-    "student,Bo,Robot,Quiz",
-    "student,Cy,Robot",
-    "student,Dee,Robot",
-  ]
+  class = """
+    project,Quiz,3,2
+    project,Robot,5,4
+    student,Ann,Quiz
+    student,Bo,Robot,Quiz
+    student,Cy,Robot
+    student,Dee,Robot
+    """
   expected = """
     Project     Listed  Minimum  Places  Team
     Quiz        2       2        3       2
@@ -492,22 +466,22 @@ test "projects shows a project that reopened" with scenarios {
     (no place)                           2
 
     """
-  check_command("projects", rows, CommandResult { stdout: expected })
+  expect fair_odds("projects class.csv", class) == printed(expected)
 }
 
 test "projects shows a minimum of 1 as none" with scenarios {
-  rows: List<Text> = [
-    "project,Chat app,2,1",
-    "project,Game,3,2",
-    "project,Weather,3,2",
-    "project,Maps,2,1",
-    "student,Ann,Chat app,Game",
-    "student,Bo,Chat app,Weather",
-    "student,Cy,Chat app,Weather",
-    "student,Dee,Chat app,Maps",
-    "student,Eli,Game",
-    "student,Fay,Weather",
-  ]
+  class = """
+    project,Chat app,2,1
+    project,Game,3,2
+    project,Weather,3,2
+    project,Maps,2,1
+    student,Ann,Chat app,Game
+    student,Bo,Chat app,Weather
+    student,Cy,Chat app,Weather
+    student,Dee,Chat app,Maps
+    student,Eli,Game
+    student,Fay,Weather
+    """
   expected = """
     Project     Listed  Minimum  Places  Team
     Chat app    4       -        2       2
@@ -517,7 +491,7 @@ test "projects shows a minimum of 1 as none" with scenarios {
     (no place)                           1 or 2
 
     """
-  check_command("projects", rows, CommandResult { stdout: expected })
+  expect fair_odds("projects class.csv", class) == printed(expected)
 }
 
 test "projects always ends with the students who get no place" with scenarios {
@@ -526,18 +500,18 @@ test "projects always ends with the students who get no place" with scenarios {
     (no place)                           0
 
     """
-  check_command("projects", [], CommandResult { stdout: expected })
+  expect fair_odds("projects class.csv", "\n") == printed(expected)
 }
 
 test "odds shows the projects that `any` adds, from the least listed" with scenarios {
-  rows: List<Text> = [
-    "project,Chat app,1",
-    "project,Game,1",
-    "project,Maps,1",
-    "student,Ann,Chat app,any",
-    "student,Bo,Chat app,Game",
-    "student,Cy,Game",
-  ]
+  class = """
+    project,Chat app,1
+    project,Game,1
+    project,Maps,1
+    student,Ann,Chat app,any
+    student,Bo,Chat app,Game
+    student,Cy,Game
+    """
   expected = """
     Student  Choice      Chance  Exactly
     Ann      Chat app     50.0%  1/2
@@ -550,17 +524,17 @@ test "odds shows the projects that `any` adds, from the least listed" with scena
              (no place)   25.0%  1/4
 
     """
-  check_command("odds", rows, CommandResult { stdout: expected })
+  expect fair_odds("odds class.csv", class) == printed(expected)
 }
 
 test "projects counts `any` in Listed, and toward a minimum" with scenarios {
-  rows: List<Text> = [
-    "project,Chat app,1",
-    "project,Game,3,2",
-    "student,Ann,Chat app,any",
-    "student,Bo,Chat app,any",
-    "student,Cy,Game",
-  ]
+  class = """
+    project,Chat app,1
+    project,Game,3,2
+    student,Ann,Chat app,any
+    student,Bo,Chat app,any
+    student,Cy,Game
+    """
   expected = """
     Project     Listed  Minimum  Places  Team
     Chat app    2       -        1       1
@@ -568,19 +542,19 @@ test "projects counts `any` in Listed, and toward a minimum" with scenarios {
     (no place)                           0
 
     """
-  check_command("projects", rows, CommandResult { stdout: expected })
+  expect fair_odds("projects class.csv", class) == printed(expected)
 }
 
 test "`any` may be padded, or be a student's only choice" with scenarios {
-  rows: List<Text> = [
-    "student,Ann,Chat app,Game,Any,",
-    "student,Bo,Game,Chat app,,any",
-    "student,Cy,Chat app,Maps,,",
-    "student,Dee, ANY ,,,",
-    "project,Chat app,1,,,",
-    "project,Game,2,,,",
-    "project,Maps,1,,,",
-  ]
+  class = """
+    student,Ann,Chat app,Game,Any,
+    student,Bo,Game,Chat app,,any
+    student,Cy,Chat app,Maps,,
+    student,Dee, ANY ,,,
+    project,Chat app,1,,,
+    project,Game,2,,,
+    project,Maps,1,,,
+    """
   expected = """
     Student  Choice      Chance  Exactly
     Ann      Chat app     50.0%  1/2
@@ -597,18 +571,18 @@ test "`any` may be padded, or be a student's only choice" with scenarios {
              Chat app      0.0%  0
 
     """
-  check_command("odds", rows, CommandResult { stdout: expected })
+  expect fair_odds("odds class.csv", class) == printed(expected)
 }
 
 test "draw shows a closed project that `any` added" with scenarios {
-  rows: List<Text> = [
-    "project,Chat app,1",
-    "project,Game,2",
-    "project,Robot,5,4",
-    "student,Ann,Chat app,any",
-    "student,Bo,Chat app",
-    "student,Cy,Game",
-  ]
+  class = """
+    project,Chat app,1
+    project,Game,2
+    project,Robot,5,4
+    student,Ann,Chat app,any
+    student,Bo,Chat app
+    student,Cy,Game
+    """
   expected = """
     Closed: Robot
 
@@ -625,32 +599,32 @@ test "draw shows a closed project that `any` added" with scenarios {
     Cy       Game        Game        100.0%  1
 
     """
-  check_command("draw --seed 7", rows, CommandResult { stdout: expected })
+  expect fair_odds("draw class.csv --seed 7", class) == printed(expected)
 }
 
 test "`any` adds nothing to a ranking that has every project" with scenarios {
-  rows: List<Text> = [
-    "project,Chat app,1",
-    "project,Game,1",
-    "student,Ann,Game,Chat app,any",
-    "student,Bo,Chat app",
-  ]
+  class = """
+    project,Chat app,1
+    project,Game,1
+    student,Ann,Game,Chat app,any
+    student,Bo,Chat app
+    """
   expected = """
     Assignment 1: chance 1, tickets 0 to 0
       Chat app  Bo
       Game      Ann
 
     """
-  check_command("lottery", rows, CommandResult { stdout: expected })
+  expect fair_odds("lottery class.csv", class) == printed(expected)
 }
 
 test "every command refuses a choice after `any`, and a word that only begins so" with scenarios {
-  command = each("projects", "odds", "lottery", "draw --seed 1")
+  arguments = "{each(every_command)} class.csv"
   (choices, reason) = each(
     ("any,Chat app", `"any" must be the last choice`),
     ("Game,any,any", `"any" must be the last choice`),
     ("Game,anything", `there's no project called "anything"`),
   )
-  start = "project,Chat app,1\nproject,Game,1\nstudent,Ann,Chat app"
-  check_command(command, [start, "student,Bo,{choices}"], refusal("line 4: {reason}"))
+  class = "project,Chat app,1\nproject,Game,1\nstudent,Ann,Chat app\nstudent,Bo,{choices}\n"
+  expect fair_odds(arguments, class) == refused(1, "line 4: {reason}")
 }
