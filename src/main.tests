@@ -2,7 +2,7 @@
 import server/scenarios { CommandResult, run_command, start_command, write_file }
 
 // Runs a command line in a folder where class.csv holds the given text.
-fn fair_odds(arguments: Str, class: Str) -> CommandResult {
+pub fn fair_odds(arguments: Str, class: Str) -> CommandResult {
   var ended = CommandResult {}
   scenarios.run(main, autostart: false, () => {
     write_file("class.csv", class)
@@ -12,15 +12,15 @@ fn fair_odds(arguments: Str, class: Str) -> CommandResult {
   ended
 }
 
-fn printed(output: Str) -> CommandResult { CommandResult { stdout: output } }
+pub fn printed(output: Str) -> CommandResult { CommandResult { stdout: output } }
 
-fn refused(exit_code: u8, message: Str) -> CommandResult {
+pub fn refused(exit_code: u8, message: Str) -> CommandResult {
   CommandResult { exit_code, stderr: "fair-odds: {message}\n" }
 }
 
 const every_command: List<Text> = ["projects", "odds", "lottery", "draw --seed 1"]
 
-const four_students = """
+pub const four_students = """
   project,Chat,1
   project,Maps,1
   student,Ann,Chat,Maps
@@ -88,66 +88,6 @@ test "draw shows each student their place beside their odds" with scenarios {
   expect fair_odds("draw class.csv --seed '4 1 6 2'", four_students) == printed(expected)
 }
 
-// The tickets were worked out in Python, from the recipe in README.md.
-test "draw uses the seed exactly as it's typed, and quotes it if it's hard to read" with scenarios {
-  (seed, shown, ticket) = each(
-    ("Red 7", "Red 7", 38),
-    ("07", "07", 95),
-    ("e\u{301}", `"e\u0301"`, 22),
-    (" Red 7", `" Red 7"`, 86),
-    ("Red 7 ", `"Red 7 "`, 6),
-    ("Red  7", `"Red \u00207"`, 9),
-    ("Red 7\u{200e}", `"Red 7\u200e"`, 65),
-    ("Red 7\r", `"Red 7\r"`, 35),
-    ("Red\t7", `"Red\t7"`, 96),
-    ("Red\u{a0}7", `"Red\u00a07"`, 16),
-  )
-  students = List.filled_by(97, student => "student,s{student},Chat\n")
-  ended = fair_odds("draw class.csv --seed '{seed}'", "project,Chat,1\n{students.join("")}")
-  expect ended.stdout.starts_with("Seed        {shown}\nTicket      {ticket}\n")
-}
-
-const three_for_one_place = """
-  project,Game,1
-  student,Ann,Game
-  student,Bo,Game
-  student,Cy,Game
-  """
-
-test "seeds that look alike are printed differently, and keep their winners" with scenarios {
-  dice = "4 1 6 2 5 3 3 6 1 2 4 6 5 1 3 2 6 4 5 2"
-  (seed, shown, ticket) = each<(Text, Text, Int)>(
-    (dice, dice, 1),
-    (dice + "\u{2800}", `"` + dice + `\u2800"`, 0),
-    (dice + "\u{2800}\u{2800}\u{2800}", `"` + dice + `\u2800\u2800\u2800"`, 2),
-    (dice + "\u{1d159}", `"` + dice + `\ud834\udd59"`, 0),
-    ("Caf\u{e9}", `"Caf\u00e9"`, 2),
-    ("Cafe\u{301}", `"Cafe\u0301"`, 1),
-  )
-  places = List.filled_by(3, student => if student == ticket { "Game      " } else { "(no place)" })
-  expected = """
-    Seed        {shown}
-    Ticket      {ticket}
-    Assignment  {ticket + 1} of 3
-
-    Student  Place       Choice      Chance  Exactly
-    Ann      {places[0]}  Game         33.3%  1/3
-                         (no place)   66.7%  2/3
-    Bo       {places[1]}  Game         33.3%  1/3
-                         (no place)   66.7%  2/3
-    Cy       {places[2]}  Game         33.3%  1/3
-                         (no place)   66.7%  2/3
-
-    """
-  expect fair_odds("draw class.csv --seed '{seed}'", three_for_one_place) == printed(expected)
-}
-
-test "there's no draw without a seed" with scenarios {
-  expect fair_odds("draw class.csv", four_students) == refused(2, "--seed is needed (see --help)")
-  expect fair_odds("draw class.csv --seed='{each("", "  ")}'", four_students)
-    == refused(2, "--seed: can't be blank (see --help)")
-}
-
 test "every command takes an empty class, and lets no name control the terminal" with scenarios {
   class = each("", "project,A\u{1b}[2J,1\nstudent,B\u{1b}[2J,A\u{1b}[2J")
   ended = fair_odds("{each(every_command)} class.csv", class)
@@ -166,148 +106,6 @@ test "a reader that goes away ends the tool with 141" with scenarios {
     process.close_output()
     expect process.wait_for_exit(1m) == 141
   })
-}
-
-test "a student can't enter again with another gap in their name" with scenarios {
-  again = each("Ann\u{a0}Lee", "Ann  Lee", "Ann\tLee", "ANN \u{200b} lee")
-  start = "project,Chat app,1\nstudent,Ann Lee,Chat app\n"
-  repeat = "student,{again},Chat app\n"
-  classmate = "student,Bo,Chat app\n"
-  reason = "there's already a student called \"{again}\""
-  expect fair_odds("odds class.csv", start + repeat + classmate) == refused(1, "line 3: {reason}")
-  expect fair_odds("odds class.csv", start + classmate + repeat) == refused(1, "line 4: {reason}")
-}
-
-test "a project can't be entered or ranked again with another gap in its name" with scenarios {
-  entered_twice = """
-    project,Chat app,1
-    project,Chat  app,1
-    student,Ann,Chat app
-    student,Bo,Chat  app
-    """
-  expect fair_odds("odds class.csv", entered_twice)
-    == refused(1, `line 2: there's already a project called "Chat  app"`)
-
-  ranked_twice = "project,Chat app,1\nstudent,Ann,Chat app,Chat\u{3000}app\n"
-  expect fair_odds("odds class.csv", ranked_twice)
-    == refused(1, "line 2: \"Chat\u{3000}app\" is ranked twice")
-}
-
-test "a choice finds its project across a no-break space, a tab or a line break" with scenarios {
-  class = """
-    project,Chat app,1
-    student,Ann,Chat\u{a0}app
-    student,Bo,chat \tapp
-    student,Cy,"Chat\napp"
-    """
-  expected = """
-    Student  Choice      Chance  Exactly
-    Ann      Chat app     33.3%  1/3
-             (no place)   66.7%  2/3
-    Bo       Chat app     33.3%  1/3
-             (no place)   66.7%  2/3
-    Cy       Chat app     33.3%  1/3
-             (no place)   66.7%  2/3
-
-    """
-  expect fair_odds("odds class.csv", class) == printed(expected)
-}
-
-test "a name is printed with the gaps that its own row has" with scenarios {
-  class = "project,Chat  app,1\nstudent,Ann\u{a0}Lee,Chat app\n"
-  expected = "Student  Choice     Chance  Exactly\nAnn\u{a0}Lee  Chat  app  100.0%  1\n"
-  expect fair_odds("odds class.csv", class) == printed(expected)
-}
-
-test "the gaps in a choice don't change the draw" with scenarios {
-  class = """
-    project,Chat app,1
-    project,Game,2
-    project,Weather,2
-    student,Ann,Chat app,Game,Weather
-    student,Bo,Chat{each(" ", "\u{a0}")}app,Game,Weather
-    student,Cy,Chat app,Weather
-    student,Dee,Game,Chat{each(" ", "  ")}app
-    student,Eli,Game,Weather
-    """
-  expected = """
-    Seed        7
-    Ticket      0
-    Assignment  1 of 3
-
-    Student  Place     Choice      Chance  Exactly
-    Ann      Chat app  Chat app     33.3%  1/3
-                       Game         33.3%  1/3
-                       Weather      33.3%  1/3
-    Bo       Game      Chat app     33.3%  1/3
-                       Game         33.3%  1/3
-                       Weather      33.3%  1/3
-    Cy       Weather   Chat app     33.3%  1/3
-                       Weather      66.7%  2/3
-    Dee      Game      Game         66.7%  2/3
-                       Chat app      0.0%  0
-                       (no place)   33.3%  1/3
-    Eli      Weather   Game         66.7%  2/3
-                       Weather      33.3%  1/3
-
-    """
-  expect fair_odds("draw class.csv --seed 7", class) == printed(expected)
-}
-
-test "names that only look alike are different students" with scenarios {
-  class = """
-    project,Game,4
-    student,Le An,Game
-    student,Lean,Game
-    student,Le-An,Game
-    student,Lê An,Game
-    """
-  expected = """
-    Student  Choice  Chance  Exactly
-    Le An    Game    100.0%  1
-    Lean     Game    100.0%  1
-    Le-An    Game    100.0%  1
-    Lê An    Game    100.0%  1
-
-    """
-  expect fair_odds("odds class.csv", class) == printed(expected)
-}
-
-test "a blank character can't make a second student or project, or a name" with scenarios {
-  blank = each("\u{2800}", "\u{fff9}")
-  start = "project,Game,1\nstudent,Ann,Game\n"
-  expect fair_odds("odds class.csv", "{start}student,Ann{blank},Game\nstudent,Bo,Game\n")
-    == refused(1, "line 3: there's already a student called \"Ann{blank}\"")
-  expect fair_odds("odds class.csv", "{start}project,Game{blank},1\n")
-    == refused(1, "line 3: there's already a project called \"Game{blank}\"")
-  expect fair_odds("odds class.csv", "{start}student,\u{fff9}{blank},Game\n")
-    == refused(1, "line 3: a name can't be blank")
-}
-
-test "a Turkish name can't enter again in another case" with scenarios {
-  (name, again) = each(("Ayşe Yıldız", "AYŞE YILDIZ"), ("İpek", "ipek"), ("Sıla", "Sila"))
-  class = "project,Game,1\nstudent,{name},Game\nstudent,{again},Game\nstudent,Bo,Game\n"
-  expect fair_odds("odds class.csv", class)
-    == refused(1, "line 3: there's already a student called \"{again}\"")
-}
-
-test "a choice finds its project in Turkish capitals, or with a blank character" with scenarios {
-  class = """
-    project,Chat app,1
-    project,Kitaplık,1
-    project,İlan,1
-    student,İpek,Chat\u{2800}app,KITAPLIK
-    student,Bo,Ch\u{fff9}at app,\u{2800},ilan
-    """
-  expected = """
-    Student  Choice    Chance  Exactly
-    İpek     Chat app   50.0%  1/2
-             Kitaplık   50.0%  1/2
-    Bo       Chat app   50.0%  1/2
-             İlan       50.0%  1/2
-
-    """
-  expect fair_odds("odds class.csv", class) == printed(expected)
 }
 
 test "on a tie, a dotless i still sorts after a dotted one" with scenarios {
