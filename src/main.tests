@@ -116,6 +116,18 @@ test "two exports that quote every cell can be joined" with scenarios {
   expect fair_odds("odds class.csv", class) == printed(expected)
 }
 
+test "a mistake's line counts a cell's line breaks, across joined exports" with scenarios {
+  class = """
+    \u{feff}"project","Game","1"\r
+    "student","Ann
+    Lee","Game"\r
+    \u{feff}\u{feff}"project","Quiz","0","1"\r
+
+    """
+  rule = "a minimum must be a whole number from 1 to the capacity"
+  expect fair_odds("odds class.csv", class) == refused(1, "line 4: {rule} of 0, and \"1\" isn't")
+}
+
 test "every command takes an empty class, and lets no name control the terminal" with scenarios {
   class = each("", "project,A\u{1b}[2J,1\nstudent,B\u{1b}[2J,A\u{1b}[2J")
   ended = fair_odds("{each(every_command)} class.csv", class)

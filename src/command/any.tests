@@ -26,6 +26,28 @@ test "odds shows the projects that `any` adds, from the least listed" with scena
   expect fair_odds("odds class.csv", class) == printed(expected)
 }
 
+test "projects that are listed equally often are added by name, whatever its case" with scenarios {
+  class = """
+    project,Quiz,1
+    project,maps,1
+    project,Chat,1
+    project,Game,1
+    student,Ann,Chat,any
+    student,Bo,Chat
+    """
+  expected = """
+    Student  Choice      Chance  Exactly
+    Ann      Chat         50.0%  1/2
+             Game         50.0%  1/2
+             maps          0.0%  0
+             Quiz          0.0%  0
+    Bo       Chat         50.0%  1/2
+             (no place)   50.0%  1/2
+
+    """
+  expect fair_odds("odds class.csv", class) == printed(expected)
+}
+
 test "projects counts `any` in Listed, and toward a minimum" with scenarios {
   class = """
     project,Chat app,1
@@ -72,6 +94,54 @@ test "draw shows a closed project that `any` added" with scenarios {
   expect fair_odds("draw class.csv --seed 7", class) == printed(expected)
 }
 
+test "`any` can close a student's own favorite" with scenarios {
+  class = """
+    project,Chat,3,3
+    project,Game,3,3
+    student,Ann,Chat,any
+    student,Bo,Chat,Game
+    student,Cy,Game,Chat
+    student,Dee,Game
+    """
+  expected = """
+    Closed: Chat
+
+    Student  Choice      Chance  Exactly
+    Ann      Chat          0.0%  0
+             Game         75.0%  3/4
+             (no place)   25.0%  1/4
+    Bo       Chat          0.0%  0
+             Game         75.0%  3/4
+             (no place)   25.0%  1/4
+    Cy       Game         75.0%  3/4
+             Chat          0.0%  0
+             (no place)   25.0%  1/4
+    Dee      Game         75.0%  3/4
+             (no place)   25.0%  1/4
+
+    """
+  expect fair_odds("odds class.csv", class) == printed(expected)
+}
+
+test "a volunteer can miss the team that needs them" with scenarios {
+  class = """
+    project,Chat,2
+    project,Game,3,3
+    student,Ann,Game
+    student,Bo,Game
+    student,Cy,any
+    """
+  expected = """
+    Closed: Game
+
+    Assignment 1: chance 1, tickets 0 to 0
+      Chat        Cy
+      (no place)  Ann; Bo
+
+    """
+  expect fair_odds("lottery class.csv", class) == printed(expected)
+}
+
 test "`any` may be padded, or be a student's only choice" with scenarios {
   class = """
     student,Ann,Chat app,Game,Any,
@@ -115,6 +185,30 @@ test "`any` adds nothing to a ranking that has every project" with scenarios {
 
     """
   expect fair_odds("lottery class.csv", class) == printed(expected)
+}
+
+test "a project called Any is ranked like any other, and adds no others" with scenarios {
+  class = """
+    project,Chat,1
+    project,Game,1
+    project,Any,1
+    student,Ann,Chat,any
+    student,Bo,ANY,Chat
+    student,Cy,Chat
+    """
+  expected = """
+    Student  Choice      Chance  Exactly
+    Ann      Chat         50.0%  1/2
+             Any          25.0%  1/4
+             (no place)   25.0%  1/4
+    Bo       Any          75.0%  3/4
+             Chat          0.0%  0
+             (no place)   25.0%  1/4
+    Cy       Chat         50.0%  1/2
+             (no place)   50.0%  1/2
+
+    """
+  expect fair_odds("odds class.csv", class) == printed(expected)
 }
 
 test "every command refuses a choice after `any`, and a word that only begins so" with scenarios {

@@ -79,6 +79,25 @@ test "projects shows a minimum of 1 as none" with scenarios {
   expect fair_odds("projects class.csv", class) == printed(expected)
 }
 
+test "projects shows a blank cell as no minimum, and no places as open" with scenarios {
+  class = """
+    project,Maps,,3
+    project,Quiz,0
+    project,Game,2,2
+    student,Ann,Quiz,Maps
+    student,Bo
+    """
+  expected = """
+    Project     Listed  Minimum  Places  Team
+    Maps        1       -        3       1
+    Quiz        1       -        0       0
+    Game        0       2        2       closed
+    (no place)                           1
+
+    """
+  expect fair_odds("projects class.csv", class) == printed(expected)
+}
+
 test "odds begins with what closed" with scenarios {
   class = """
     project,Game,3,3

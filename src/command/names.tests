@@ -143,3 +143,23 @@ test "a name is printed with the gaps that its own row has" with scenarios {
   expected = "Student  Choice     Chance  Exactly\nAnn\u{a0}Lee  Chat  app  100.0%  1\n"
   expect fair_odds("odds class.csv", class) == printed(expected)
 }
+
+test "a name is quoted if it could pass for two, or for having no place" with scenarios {
+  class = """
+    project,(Open) lab,1
+    student,Lee; Ann,(open) LAB
+    student,Bo,(Open) lab
+    student,Cy
+    """
+  expected = """
+    Assignment 1: chance 1/2, tickets 0 to 0
+      "(Open) lab"  "Lee; Ann"
+      (no place)    Bo; Cy
+
+    Assignment 2: chance 1/2, tickets 1 to 1
+      "(Open) lab"  Bo
+      (no place)    "Lee; Ann"; Cy
+
+    """
+  expect fair_odds("lottery class.csv", class) == printed(expected)
+}

@@ -4,7 +4,9 @@ import /src/main { fair_odds, four_students, printed, refused }
 
 test "there's no draw without a seed" with scenarios {
   expect fair_odds("draw class.csv", four_students) == refused(2, "--seed is needed (see --help)")
-  expect fair_odds("draw class.csv --seed='{each("", "  ")}'", four_students)
+
+  option = each("--seed=''", "--seed='  '", "--seed '  '")
+  expect fair_odds("draw class.csv {option}", four_students)
     == refused(2, "--seed: can't be blank (see --help)")
 }
 
@@ -89,4 +91,16 @@ test "seeds that look alike are printed differently, and keep their winners" wit
   )
   expect fair_odds("draw class.csv --seed '{seed}'", three_for_one_place)
     == printed("Seed        {shown}\n{expected}")
+}
+
+test "a seed's stray spaces can be counted in a draw" with scenarios {
+  expect fair_odds("draw class.csv --seed ' 4  5'", three_for_one_place)
+    == printed(`Seed        " 4 \u00205"` + "\n{cy_wins}")
+}
+
+test "reordering the rows can change the winner, under the same ticket" with scenarios {
+  reordered = "project,Game,1\nstudent,Cy,Game\nstudent,Bo,Game\nstudent,Ann,Game\n"
+  output = fair_odds("draw class.csv --seed ' 4  5'", reordered).stdout
+  expect output.contains("Ticket      2\nAssignment  3 of 3\n")
+  expect output.contains("\nAnn      Game  ")
 }
