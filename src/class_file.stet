@@ -4,13 +4,12 @@
 //     project,NAME,CAPACITY,MINIMUM
 //     student,NAME,FIRST CHOICE,SECOND CHOICE,...
 //
-// A last choice of `any` stands for all the projects that the student didn't name.
+// A student's last choice may be the word `any`, whose rule is in volunteering.stet.
 import csv
 import unicode
-import ./roster {
-  BadMinimum, Capacity, Project, Refusal, Roster, Student, ranks_each_once, spells_out,
-}
+import ./roster { BadMinimum, Capacity, Refusal, Roster, spells_out }
 import ./spelling { visible_part }
+import ./volunteering { Choices }
 
 pub data Mistake { line: Size, problem: Problem }
 
@@ -40,32 +39,6 @@ pub Mistake is Shown {
 }
 
 data StudentRow { line: Size, name: Text, choices: List<Text> }
-
-// The row's choices come first, in its order. Every other project follows if it ends with the word
-// `any`, and otherwise nothing does.
-spec fn StudentRow.is_read_as(self, student: Student, projects: [Project]) -> Bool {
-  own = @choices[..@own_count(projects)]
-  student.name == unicode.trim(@name)
-    and own.size <= student.ranking.size
-    and spells_out(student.ranking[..own.size], own, projects)
-    and if @volunteers(projects) {
-      ranks_each_once(student.ranking, projects.size)
-    } else {
-      student.ranking.size == own.size
-    }
-}
-
-spec fn StudentRow.own_count(self, projects: [Project]) -> Int {
-  claim 0 <= result <= @choices.size
-
-  if @volunteers(projects) { @choices.size - 1 } else { @choices.size }
-}
-
-spec fn StudentRow.volunteers(self, projects: [Project]) -> Bool {
-  @choices.last() is some(last)
-    and spelling.key(last) == "any"
-    and every project in projects { spelling.key(project.name) != "any" }
-}
 
 pub fn parse(text: Str) -> Roster fails Mistake {
   unmarked = without_byte_order_marks(text)
@@ -109,44 +82,40 @@ fn add_students(edit class: Roster, rows: [StudentRow]) {
   proved require class.students.is_empty()
   claim class.projects == old class.projects and class.minimums == old class.minimums
   claim if succeeds {
-    class.students.size == rows.size
-      and every at, row in rows { row.is_read_as(class.students[at], class.projects) }
+    class.students.size == rows.size and every at, student in class.students {
+      student.name == unicode.trim(rows[at].name)
+        and volunteering.means(rows[at].choices, student.ranking, class.projects)
+    }
   }
 
-  // A project called Any keeps its name, as such a class may have been published before the word
-  // had a meaning, and its draws mustn't change.
-  is_word_free = not class.projects.any(project => is_any(project.name))
-  var is_volunteer = List<Bool>()
-  for done, row in rows {
-    invariant class.students.size == is_volunteer.size == done
+  is_offered = volunteering.is_offered(class.projects)
+  var volunteers = List<Size>()
+  for next, row in rows {
+    invariant class.students.size == next and every student in volunteers { student < next }
     invariant every at, student in class.students {
-      is_volunteer[at] == rows[at].volunteers(class.projects)
+      volunteers.has(at) == volunteering.volunteers(rows[at].choices, class.projects)
         and student.name == unicode.trim(rows[at].name)
         and spells_out(
           student.ranking,
-          rows[at].choices[..rows[at].own_count(class.projects)],
+          rows[at].choices[..volunteering.own_count(rows[at].choices, class.projects)],
           class.projects,
         )
     }
 
-    volunteers = is_word_free and row.choices.last() is some(last) and is_any(last)
-    own_choices = if volunteers { row.choices[..row.choices.size - 1] } else { row.choices[..] }
-    class.add_student(row.name, own_choices) catch refusal {
-      fail Mistake { line: row.line, problem: student_problem(refusal) }
+    choices = Choices(row.choices, is_offered)
+    class.add_student(row.name, choices.own) catch refusal {
+      fail Mistake { line: row.line, problem: :refused(refusal) }
     }
 
-    is_volunteer.push(volunteers)
+    match choices.ending {
+      :no_word => {}
+      :word_last => volunteers.push(next)
+      :word_not_last => fail Mistake { line: row.line, problem: :any_not_last }
+    }
   }
 
-  class.complete_rankings(is_volunteer)
+  volunteering.complete_rankings(edit class, volunteers)
 }
-
-// An `any` that isn't last is taken for a project's name, and isn't found.
-fn student_problem(refusal: Refusal) -> Problem {
-  if refusal is :unknown_project(name) and is_any(name) { :any_not_last } else { :refused(refusal) }
-}
-
-fn is_any(cell: Str) -> Bool { spelling.key(cell) == "any" }
 
 fn is_blank(cell: Str) -> Bool { visible_part(cell).is_empty() }
 

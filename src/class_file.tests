@@ -243,6 +243,23 @@ test "`any` adds nothing in a class with no projects, and may be a student's nam
   expect parse("project,Chat,1\nstudent,any").students == [Student { name: "any", ranking: [] }]
 }
 
+test "a choice after `any` is refused, unless the row has an earlier mistake" {
+  (row, problem) = each<(Str, Problem)>(
+    ("student,Bo,any,Chta", :any_not_last),
+    ("student,Bo,Chat,any,Chat", :any_not_last),
+    ("student,Bo,Chta,any,Chat", :refused(:unknown_project("Chta"))),
+    ("student,Bo,Chat,Chat,any,Chat", :refused(:ranked_twice("Chat"))),
+    ("student,Ann,any,Chat", :refused(:duplicate_student("Ann"))),
+    ("student,,any,Chat", :refused(:blank_name)),
+  )
+  _ = parse("project,Chat,1\nstudent,Ann\n{row}") catch mistake {
+    expect mistake == Mistake { line: 3, problem }
+    return
+  }
+
+  panic("the row was accepted")
+}
+
 // These files were accepted before the word had a meaning, so their draws may have been published.
 test "in a class with a project called Any, the word names that project and adds no others" {
   students = "student,Ann,Chat,any\nstudent,Bo,Any,Chat\nstudent,Cy,ANY"

@@ -40,18 +40,8 @@ pub spec fn ranks_only(ranking: [Size], project_count: Int) -> Bool {
   every project in ranking { project < project_count }
 }
 
-pub spec fn ranks_all(ranking: [Size], project_count: Size) -> Bool {
-  every project in 0..project_count { ranking.has(project) }
-}
-
 pub spec fn has_no_repeat(ranking: [Size]) -> Bool {
   every rank, project in ranking { not ranking[..rank].has(project) }
-}
-
-pub spec fn ranks_each_once(ranking: [Size], project_count: Size) -> Bool {
-  ranks_all(ranking, project_count)
-    and ranks_only(ranking, project_count)
-    and has_no_repeat(ranking)
 }
 
 pub spec fn count_listing(students: [Student], project: Size) -> Int {
@@ -219,56 +209,29 @@ pub fn Roster.listings(self) -> List<Size> {
   counts
 }
 
-// Ends each volunteer's ranking with all the projects that it left out. This is what `any` means in
-// a class file, and it isn't one of the library's calls.
-internal fn Roster.complete_rankings(edit self, is_volunteer: [Bool]) {
-  proved require is_volunteer.size == @students.size
+// Ends a student's ranking with those of these projects that it doesn't have yet, in their order.
+internal fn Roster.extend_ranking(edit self, student: Size, projects: [Size]) {
+  proved require student < @students.size
+  proved require ranks_only(projects, @projects.size), has_no_repeat(projects)
   claim @projects == old @projects and @minimums == old @minimums
-  claim @students.size == old @students.size and every at, student in @students {
-    student.follows((old @students)[at], is_volunteer[at], @projects.size)
-  }
+  claim @students.size == old @students.size
+    and every at, each in @students { at == student or each == (old @students)[at] }
 
-  // The order is settled first, so that only the students' own choices count toward it.
-  order = @projects_by_need()
-  for student in 0..@students.size {
-    invariant every at, each in @students {
-      each.follows((old @students)[at], at < student and is_volunteer[at], @projects.size)
-    }
+  claim @students[student].name == (old @students)[student].name
+  claim (old @students)[student].ranking.is_prefix_of(@students[student].ranking)
+  claim every project in projects { @students[student].ranking.has(project) }
 
-    if is_volunteer[student] {
-      @students[student].ranking = completed(@students[student].ranking, order)
-    }
-  }
+  @students[student].ranking = extended(@students[student].ranking, projects)
 }
 
-// A volunteer's own choices come first and every other project follows. Anyone else is unchanged.
-spec fn Student.follows(self, entered: Student, is_volunteer: Bool, project_count: Size) -> Bool {
-  if not is_volunteer { return self == entered }
-  @name == entered.name
-    and entered.ranking.is_prefix_of(@ranking)
-    and ranks_each_once(@ranking, project_count)
-}
-
-// Returns every project, from the one that the fewest students list. Ties go by name, since the
-// order of the rows mustn't change the odds.
-fn Roster.projects_by_need(self) -> List<Size> {
-  claim ranks_each_once(result, @projects.size)
-
-  listings = @listings()
-  names = @projects.map(project => spelling.sort_key(project.name))
-  List<Size>
-    .filled_by(@projects.size, project => project)
-    .sorted_by(project => (listings[project], names[project][..]))
-}
-
-fn completed(ranking: [Size], order: [Size]) -> List<Size> {
-  proved require has_no_repeat(ranking), has_no_repeat(order)
+fn extended(ranking: [Size], more: [Size]) -> List<Size> {
+  proved require has_no_repeat(ranking), has_no_repeat(more)
   claim ranking.is_prefix_of(result) and has_no_repeat(result)
   claim every project: Size {
-    result.has(project) == (ranking.has(project) or order.has(project))
+    result.has(project) == (ranking.has(project) or more.has(project))
   }
 
-  ranking + order.filter(project => not ranking.has(project))
+  ranking + more.filter(project => not ranking.has(project))
 }
 
 fn key_for(name: Str) -> Text {

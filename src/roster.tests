@@ -211,45 +211,3 @@ test "a minimum is from 1 to the capacity of a project that was added" {
   expect roster.set_minimum("Chta", 1) fails Refusal.unknown_project("Chta")
   expect roster.minimums == [2, 1]
 }
-
-fn with_projects(names: [Text]) -> Roster {
-  var roster = Roster.new()
-  for name in names { roster.add_project(name, 1) }
-  roster
-}
-
-fn Roster.spelled_rankings(self) -> List<Text> {
-  @students.map(student => student.ranking.map(project => @projects[project].name).join(" "))
-}
-
-test "a volunteer's own choices are followed by the projects that the fewest students list" {
-  var roster = with_projects(["Chat", "Game", "Maps", "Quiz"])
-  roster.add_student("Ann", ["Game", "Chat"])
-  roster.add_student("Bo", ["Chat", "Game", "Maps"])
-  roster.add_student("Cy", ["Chat"])
-  roster.complete_rankings([true, false, true])
-  expect roster.spelled_rankings()
-    == ["Game Chat Quiz Maps", "Chat Game Maps", "Chat Quiz Maps Game"]
-}
-
-test "what's added for one volunteer doesn't count toward the next one's order" {
-  var roster = with_projects(["Chat", "Game"])
-  roster.add_student("Ann", ["Chat"])
-  roster.add_student("Bo", [])
-  roster.complete_rankings([true, true])
-  expect roster.spelled_rankings() == ["Chat Game", "Game Chat"]
-}
-
-test "projects that are listed equally often are added in the order of their names" {
-  var roster = with_projects(["Maps", "\u{200b}chat", "Quiz", "game"])
-  roster.add_student("Ann", [])
-  roster.complete_rankings([true])
-  expect roster.spelled_rankings() == ["\u{200b}chat game Maps Quiz"]
-}
-
-test "a dotless i, and a capital with a dot, keep their own places in that order" {
-  var roster = with_projects(["Sınav", "Sİmge", "Sz", "Site"])
-  roster.add_student("Ann", [])
-  roster.complete_rankings([true])
-  expect roster.spelled_rankings() == ["Site Sİmge Sz Sınav"]
-}

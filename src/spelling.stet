@@ -22,6 +22,10 @@ fn is_invisible(char: Char) -> Bool {
   unicode.is_default_ignorable(char) or char is '\u{fff9}'..='\u{fffb}'
 }
 
+// Whether a cell has one of the file's own words. For `any`, this gives the answer that comparing
+// keys would, and it's quick enough to ask of every cell.
+pub fn is_keyword(cell: Str, word: Str) -> Bool { visible_part(cell).equals_no_case_ascii(word) }
+
 // Two names are the same if their keys are.
 pub fn key(name: Str) -> Text {
   // Trimming first shows the prover that a name keeps its key when it's stored.
