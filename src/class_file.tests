@@ -2,7 +2,7 @@ import random
 import ./lottery { Lottery }
 import ./odds { Odds }
 import ./roster { Project, Student }
-import ./samples { Gap, class_with_minimums, crowded_class, invisible_char, small_class }
+import ./samples { Gap, class_with_minimums, crowded_class, invisible_char, rows_of, small_class }
 
 test "a spreadsheet's export is read, with its padding, quotes and byte-order mark" {
   rows: List<Text> = [
@@ -161,20 +161,6 @@ test "a gap around a cell doesn't count, and a cell with only a gap is blank" (g
   expect outcome(rows.join("\n").replace("_", gap.spelling())) == "[3, 1] [2, 1] [[1, 0]]"
 }
 
-fn rows_of(class: Roster) -> List<Text> {
-  var rows = class.projects.map(project => "project,{project.name},{project.capacity}")
-  for at, minimum in class.minimums {
-    if minimum > 1 { rows[at].add(",{minimum}") }
-  }
-
-  for student in class.students {
-    choices = student.ranking.map(project => ",{class.projects[project].name}")
-    rows.push("student,{student.name}{choices.join("")}")
-  }
-
-  rows
-}
-
 test "a class that's written out is read back the same" (seed: Int) {
   class = small_class(seed)
   read_back = parse(rows_of(class).join("\n"))
@@ -220,7 +206,7 @@ fn chances_by_name(class: Roster) -> List<Text> {
 
 fn check_shuffled(class: Roster, seed: Int) { check_shuffled_rows(rows_of(class), class, seed) }
 
-fn check_shuffled_rows(take rows: List<Text>, class: Roster, seed: Int) {
+pub fn check_shuffled_rows(take rows: List<Text>, class: Roster, seed: Int) {
   var rng = random.new(seed)
   rng.shuffle(edit rows)
   expect chances_by_name(parse(rows.join("\n"))) == chances_by_name(class)
@@ -236,95 +222,4 @@ test "the order of the rows never changes what closes" (class_seed: Int, order_s
 
 test "the order of the rows doesn't change a large class's odds" {
   check_shuffled(crowded_class(), 1)
-}
-
-test "`any` adds nothing in a class with no projects, and may be a student's name" {
-  expect parse("student,Any,any").students == [Student { name: "Any", ranking: [] }]
-  expect parse("project,Chat,1\nstudent,any").students == [Student { name: "any", ranking: [] }]
-}
-
-test "a choice after `any` is refused, unless the row has an earlier mistake" {
-  (row, problem) = each<(Str, Problem)>(
-    ("student,Bo,any,Chta", :any_not_last),
-    ("student,Bo,Chat,any,Chat", :any_not_last),
-    ("student,Bo,Chta,any,Chat", :refused(:unknown_project("Chta"))),
-    ("student,Bo,Chat,Chat,any,Chat", :refused(:ranked_twice("Chat"))),
-    ("student,Ann,any,Chat", :refused(:duplicate_student("Ann"))),
-    ("student,,any,Chat", :refused(:blank_name)),
-  )
-  _ = parse("project,Chat,1\nstudent,Ann\n{row}") catch mistake {
-    expect mistake == Mistake { line: 3, problem }
-    return
-  }
-
-  panic("the row was accepted")
-}
-
-// These files were accepted before the word had a meaning, so their draws may have been published.
-test "in a class with a project called Any, the word names that project and adds no others" {
-  students = "student,Ann,Chat,any\nstudent,Bo,Any,Chat\nstudent,Cy,ANY"
-  name = each("any", "Any", " A\u{200b}NY ")
-  class = parse("project,Chat,1\nproject,Game,1\n{students}\nproject,{name},1")
-  expect class.students.map(student => student.ranking) == [[0, 2], [2, 0], [2]]
-}
-
-// A sample in which about half of the students end their ranking with `any`.
-data Volunteering { class: Roster, volunteers: List<Size> }
-
-fn Volunteering.new(seed: Int, has_minimums: Bool) -> Volunteering {
-  class = if has_minimums { class_with_minimums(seed) } else { small_class(seed) }
-  var rng = random.new(seed)
-  everyone = List<Size>.filled_by(class.students.size, student => student)
-  Volunteering { class, volunteers: everyone.filter(_ => rng.chance(0.5)) }
-}
-
-fn Volunteering.rows(self) -> List<Text> {
-  var rows = rows_of(@class)
-  for student in @volunteers { rows[@class.projects.size + student].add(",any") }
-  rows
-}
-
-// The same rows with the other projects typed out. A sample's projects are in name order.
-fn Volunteering.typed_rows(self) -> List<Text> {
-  var rows = rows_of(@class)
-  for count in 0..=@class.students.size {
-    for at, project in @class.projects {
-      if @class.students.count(student => student.ranking.has(at)) != count { continue }
-      for student in @volunteers {
-        if @class.students[student].ranking.has(at) { continue }
-        rows[@class.projects.size + student].add(",{project.name}")
-      }
-    }
-  }
-
-  rows
-}
-
-test "`any` gives the same class as typing the projects out" (seed: Int, has_minimums: Bool) {
-  sample = Volunteering(seed, has_minimums)
-  expect parse(sample.rows().join("\n")) == parse(sample.typed_rows().join("\n"))
-}
-
-test "with `any`, the order of the rows never changes the odds or what closes" (
-  class_seed: Int,
-  has_minimums: Bool,
-  order_seed: Int,
-) {
-  rows = Volunteering(class_seed, has_minimums).rows()
-  check_shuffled_rows(rows, parse(rows.join("\n")), order_seed)
-}
-
-test "no draw leaves a volunteer out while an open project has room" (
-  seed: Int,
-  has_minimums: Bool,
-) {
-  sample = Volunteering(seed, has_minimums)
-  lottery = Lottery(Odds(parse(sample.rows().join("\n"))))
-  for assignment in lottery.assignments {
-    if sample.volunteers.all(student => assignment.places[student] is not none) { continue }
-    for at, project in sample.class.projects {
-      if lottery.odds.closed_projects().has(at) { continue }
-      expect assignment.places.count(place => place == at) == project.capacity
-    }
-  }
 }

@@ -77,6 +77,21 @@ pub fn crowded_class() -> Roster {
   roster_of(capacities, rankings)
 }
 
+// The rows of a class file that gives this class.
+pub fn rows_of(class: Roster) -> List<Text> {
+  var rows = class.projects.map(project => "project,{project.name},{project.capacity}")
+  for at, minimum in class.minimums {
+    if minimum > 1 { rows[at].add(",{minimum}") }
+  }
+
+  for student in class.students {
+    choices = student.ranking.map(project => ",{class.projects[project].name}")
+    rows.push("student,{student.name}{choices.join("")}")
+  }
+
+  rows
+}
+
 pub fn table_of(rows: [List<u64>]) -> List<List<Nat>> {
   rows.map(cells => cells.map(cell => Nat.from_u64(cell)))
 }
