@@ -8,7 +8,7 @@
 import csv
 import unicode
 import ./roster { BadMinimum, Capacity, Refusal, Roster, spells_out }
-import ./spelling { visible_part }
+import ./spelling { is_blank, visible_part }
 import ./volunteering { Choices }
 
 pub data Mistake { line: Size, problem: Problem }
@@ -116,8 +116,6 @@ fn add_students(edit class: Roster, rows: [StudentRow]) {
 
   volunteering.complete_rankings(edit class, volunteers)
 }
-
-fn is_blank(cell: Str) -> Bool { visible_part(cell).is_empty() }
 
 fn next_row(edit reader: csv.Reader) -> Bool {
   reader.next() catch e { fail Mistake { line: e.line, problem: :bad_csv(e.kind) } }

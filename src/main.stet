@@ -22,7 +22,8 @@ data DrawOptions {
   seed: Seed,  // any text, chosen after the lottery is published
 }
 
-// A blank seed is most likely an unset shell variable, and anyone could predict its draw.
+// A blank seed is most likely an unset shell variable, and anyone could predict its draw. Unlike a
+// name, a seed is blank only if it's all ASCII white space, as a draw shows any other character.
 type Seed = Utf8Argument where not it.is_blank(), "can't be blank"
 
 // An argument has stand-ins for any bytes that aren't UTF-8, and nobody could check their draw.

@@ -48,7 +48,9 @@ pub spec fn count_listing(students: [Student], project: Size) -> Int {
   students.count(student => student.ranking.has(project))
 }
 
-pub spec fn is_blank(name: Str) -> Bool { spelling.key(name).is_empty() }
+// The roster knows a name only by its key. A test checks that this is empty exactly if the name is
+// blank, as spelling.stet defines that.
+pub spec fn has_empty_key(name: Str) -> Bool { spelling.key(name).is_empty() }
 
 pub spec fn is_same_name(one: Str, other: Str) -> Bool { spelling.key(one) == spelling.key(other) }
 
@@ -63,7 +65,7 @@ pub spec fn Roster.has_student(self, name: Str) -> Bool {
 // Each choice names a project, and no two name the same one.
 pub spec fn Roster.can_rank(self, choices: [Text]) -> Bool {
   every rank, choice in choices {
-    not is_blank(choice)
+    not has_empty_key(choice)
       and @has_project(choice)
       and every earlier in 0..rank { not is_same_name(choices[earlier], choice) }
   }
@@ -112,7 +114,7 @@ pub fn Roster.new() -> Roster {
 pub fn Roster.add_project(edit self, name: Str, capacity: Capacity) fails Refusal {
   claim never panics
   claim terminates
-  claim succeeds == (not is_blank(name) and not (old self).has_project(name))
+  claim succeeds == (not has_empty_key(name) and not (old self).has_project(name))
   claim if succeeds {
     @projects == old @projects + [Project { name: unicode.trim(name), capacity }]
       and @minimums == old @minimums + [1]
@@ -133,7 +135,7 @@ pub fn Roster.set_minimum(edit self, name: Str, minimum: Int) fails Refusal | Ba
   claim never panics
   claim terminates
   claim succeeds
-    == (not is_blank(name) and any project in @projects {
+    == (not has_empty_key(name) and any project in @projects {
       is_same_name(project.name, name) and 1 <= minimum <= project.capacity
     })
 
@@ -157,7 +159,9 @@ pub fn Roster.add_student(edit self, name: Str, choices: [Text]) fails Refusal {
   claim never panics
   claim terminates
   claim succeeds
-    == (not is_blank(name) and not (old self).has_student(name) and (old self).can_rank(choices))
+    == (not has_empty_key(name)
+      and not (old self).has_student(name)
+      and (old self).can_rank(choices))
   claim if succeeds {
     @students.last() is some(added)
       and @students == old @students + [added]

@@ -95,6 +95,20 @@ test "a character is a gap, or invisible, exactly if it's listed as one" {
   expect wrong == []
 }
 
+test "a character is blank, and has an empty key, exactly if it's a gap or invisible" {
+  plane = each(0..=16)
+  var wrong = List<Text>()
+  for code in plane * 0x10000..(plane + 1) * 0x10000 {
+    char = Char.of(u32(code)) else continue
+    is_listed = is_white_space(char) or is_invisible(char)
+    if spelling.is_blank("{char}") != is_listed or spelling.key("{char}").is_empty() != is_listed {
+      wrong.push(code.hex(4))
+    }
+  }
+
+  expect wrong == []
+}
+
 test "no gap or invisible character around a name makes another, and alone it's blank" (
   gap: Gap,
   range: u8,

@@ -17,13 +17,18 @@ pub fn visible_part(text: Str) -> Text {
   unicode.trim(visible)
 }
 
+// Whether there's nothing to see, so that `visible_part` would leave nothing.
+pub fn is_blank(text: Str) -> Bool {
+  text.chars.all(char => char.is_space() or char == blank_braille or is_invisible(char))
+}
+
 // README.md lists these. Unicode's property leaves out the three annotation marks.
-fn is_invisible(char: Char) -> Bool {
+pub fn is_invisible(char: Char) -> Bool {
   unicode.is_default_ignorable(char) or char is '\u{fff9}'..='\u{fffb}'
 }
 
-// Whether a cell has one of the file's own words. For `any`, this gives the answer that comparing
-// keys would, and it's quick enough to ask of every cell.
+// Whether a cell shows this ASCII word, in any case. For `any`, comparing keys would give the same
+// answer, but is too slow to do for every cell.
 pub fn is_keyword(cell: Str, word: Str) -> Bool { visible_part(cell).equals_no_case_ascii(word) }
 
 // Two names are the same if their keys are.
