@@ -2,7 +2,8 @@ import random
 import ./lottery { Lottery }
 import ./odds { Odds }
 import ./roster { Project, Student }
-import ./samples { Gap, class_with_minimums, crowded_class, invisible_char, rows_of, small_class }
+import ./sample_text { Gap, InvisibleChar }
+import ./samples { class_with_minimums, crowded_class, rows_of, small_class }
 
 test "a spreadsheet's export is read, with its padding, quotes and byte-order mark" {
   rows: List<Text> = [
@@ -126,10 +127,8 @@ fn outcome(file: Str) -> Text {
 }
 
 test "a file means what it looks like, wherever it has an invisible character" (
-  range: u8,
-  offset: u16,
+  invisible: InvisibleChar,
 ) {
-  invisible = invisible_char(range, offset)
   last_rows: List<Text> = [
     "",
     " , ,",
@@ -146,7 +145,7 @@ test "a file means what it looks like, wherever it has an invisible character" (
   for last_row in last_rows {
     file = "project,Chat,1\nproject,Maps, 12 ,\nstudent,Ann,Chat\n{last_row}"
     for at in 0..=file.size {
-      expect outcome("{file[..at]}{invisible}{file[at..]}") == outcome(file)
+      expect outcome("{file[..at]}{invisible.spelling()}{file[at..]}") == outcome(file)
     }
   }
 }

@@ -1,7 +1,6 @@
 import json
-import ./samples {
-  AwkwardText, class_with_minimums, closed_by_hand, is_invisible, is_white_space, roster_of, spell,
-}
+import ./sample_text { AwkwardText, is_invisible, is_white_space, spell }
+import ./samples { class_with_minimums, closed_by_hand, roster_of }
 
 // What someone would type after reading the text. They can't see invisible characters, count
 // spaces or tell one kind of space from another.

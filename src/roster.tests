@@ -1,4 +1,4 @@
-import ./samples { Gap, invisible_char, is_invisible, is_white_space }
+import ./sample_text { Gap, InvisibleChar, is_invisible, is_white_space }
 
 fn two_projects() -> Roster {
   var roster = Roster.new()
@@ -72,13 +72,12 @@ test "however the gaps in a choice are typed, it finds its project" (gaps: [Gap;
 
 test "where a gap is counts, and an invisible character isn't one" (
   gap: Gap,
-  range: u8,
-  offset: u16,
+  invisible: InvisibleChar,
 ) {
   var roster = Roster.new()
   roster.add_student("Le{gap.spelling()}an", [])
   expect roster.add_student("Lea{gap.spelling()}n", []) succeeds
-  expect roster.add_student("Le{invisible_char(range, offset)}an", []) succeeds
+  expect roster.add_student("Le{invisible.spelling()}an", []) succeeds
 }
 
 test "a character is a gap, or invisible, exactly if it's listed as one" {
@@ -111,12 +110,11 @@ test "a character is blank, and has an empty key, exactly if it's a gap or invis
 
 test "no gap or invisible character around a name makes another, and alone it's blank" (
   gap: Gap,
-  range: u8,
-  offset: u16,
+  invisible: InvisibleChar,
 ) {
   var roster = two_projects()
   roster.add_student("Ann", [])
-  for blank in [gap.spelling(), "{invisible_char(range, offset)}"] {
+  for blank in [gap.spelling(), invisible.spelling()] {
     expect roster.add_student("{blank}Ann", []) fails :duplicate_student(_)
     expect roster.add_student("Ann{blank}", []) fails :duplicate_student(_)
     expect roster.add_project("{blank}Chat{blank}", 1) fails :duplicate_project(_)
