@@ -5,6 +5,24 @@ import ./roster { Project, Student }
 import ./sample_text { Gap, InvisibleChar }
 import ./samples { class_with_minimums, crowded_class, rows_of, small_class }
 
+pub type Outcome = accepted(Roster) | refused(Mistake)
+
+pub fn outcome(file: Str) -> Outcome {
+  class = parse(file) catch mistake { return :refused(mistake) }
+  :accepted(class)
+}
+
+// What's left to compare when two files spell their names differently.
+fn Outcome.without_names(self) -> Text {
+  match self {
+    :refused(mistake) => "refused at line {mistake.line}"
+    :accepted(class) => {
+      capacities = class.projects.map(each => each.capacity)
+      "{capacities} {class.minimums} {class.students.map(each => each.ranking)}"
+    }
+  }
+}
+
 test "a spreadsheet's export is read, with its padding, quotes and byte-order mark" {
   rows: List<Text> = [
     `Student,"Lee, Ann",Maps,, chat`,
@@ -40,11 +58,6 @@ table Row        | spelling: Str {
 data ExportedRow { row: Row, marks: MarkCount, ends_in_crlf: Bool }
 type MarkCount = Int where 0 <= it <= 2
 
-fn reading(file: Str) -> Text {
-  class = parse(file) catch mistake { return mistake.text() }
-  "{class.projects} {class.students}"
-}
-
 test "byte-order marks before any rows change neither the class, nor a mistake or its line" (
   rows: List<ExportedRow>,
 ) {
@@ -55,7 +68,7 @@ test "byte-order marks before any rows change neither the class, nor a mistake o
     joined.add("\u{feff}".repeat(marks) + line)
   }
 
-  expect reading("{joined}project,Chat,1") == reading("{plain}project,Chat,1")
+  expect outcome("{joined}project,Chat,1") == outcome("{plain}project,Chat,1")
 }
 
 test "a byte-order mark inside a quoted cell is kept, even at the start of a line" {
@@ -75,27 +88,29 @@ test "a quote is still stray after anything else, or after a mark in the middle 
   }
 }
 
-fn complaint(second_line: Str) -> Text {
-  _ = parse("project,Chat,1\n{second_line}\n") catch mistake { return mistake.text() }
-  "accepted"
-}
-
 test "a mistake is explained, with its line" {
-  expect complaint("mentor,Ann") == `line 2: a row must start with "project," or "student,"`
-  expect complaint("student;Ann") == `line 2: a row must start with "project," or "student,"`
   shapes = "project,NAME,CAPACITY or project,NAME,CAPACITY,MINIMUM"
-  expect complaint("project,Maps") == "line 2: expected {shapes}"
-  expect complaint("project,Maps,3,2,1") == "line 2: expected {shapes}"
-  expect complaint("project,Maps,1,000")
-    == `line 2: a minimum must be a whole number from 1 to the capacity of 1, and "000" isn't`
-  expect complaint("project,Maps,two")
-    == `line 2: "two" isn't a whole number of places from 0 to 9223372036854775807`
-  expect complaint("project,chat,1") == `line 2: there's already a project called "chat"`
-  expect complaint("student,,Chat") == "line 2: a name can't be blank"
-  expect complaint("student,Ann,Chta") == `line 2: there's no project called "Chta"`
-  expect complaint("student,Ann,Chat,Chat") == `line 2: "Chat" is ranked twice`
-  expect complaint("student,Ann\nstudent,ann") == `line 3: there's already a student called "ann"`
-  expect complaint(`student,"Ann`) == "line 2: a quote isn't closed"
+  (rows, explanation) = each<(Text, Text)>(
+    ("mentor,Ann", `line 2: a row must start with "project," or "student,"`),
+    ("student;Ann", `line 2: a row must start with "project," or "student,"`),
+    ("project,Maps", "line 2: expected {shapes}"),
+    ("project,Maps,3,2,1", "line 2: expected {shapes}"),
+    (
+      "project,Maps,1,000",
+      `line 2: a minimum must be a whole number from 1 to the capacity of 1, and "000" isn't`,
+    ),
+    (
+      "project,Maps,two",
+      `line 2: "two" isn't a whole number of places from 0 to 9223372036854775807`,
+    ),
+    ("project,chat,1", `line 2: there's already a project called "chat"`),
+    ("student,,Chat", "line 2: a name can't be blank"),
+    ("student,Ann,Chta", `line 2: there's no project called "Chta"`),
+    ("student,Ann,Chat,Chat", `line 2: "Chat" is ranked twice`),
+    ("student,Ann\nstudent,ann", `line 3: there's already a student called "ann"`),
+    (`student,"Ann`, "line 2: a quote isn't closed"),
+  )
+  expect outcome("project,Chat,1\n{rows}\n") is :refused(mistake) and mistake.text() == explanation
 }
 
 test "a capacity is a whole number that isn't negative" {
@@ -120,12 +135,6 @@ test "a damaged file is read or refused, and never panics" (position: u8, byte: 
   _ = parse(input.utf8_lossy()) catch mistake { expect 1 <= mistake.line <= 4 }
 }
 
-fn outcome(file: Str) -> Text {
-  class = parse(file) catch mistake { return "refused at line {mistake.line}" }
-  capacities = class.projects.map(each => each.capacity)
-  "{capacities} {class.minimums} {class.students.map(each => each.ranking)}"
-}
-
 test "a file means what it looks like, wherever it has an invisible character" (
   invisible: InvisibleChar,
 ) {
@@ -145,7 +154,8 @@ test "a file means what it looks like, wherever it has an invisible character" (
   for last_row in last_rows {
     file = "project,Chat,1\nproject,Maps, 12 ,\nstudent,Ann,Chat\n{last_row}"
     for at in 0..=file.size {
-      expect outcome("{file[..at]}{invisible.spelling()}{file[at..]}") == outcome(file)
+      marked = file[..at] + invisible.spelling() + file[at..]
+      expect outcome(marked).without_names() == outcome(file).without_names()
     }
   }
 }
@@ -157,7 +167,8 @@ test "a gap around a cell doesn't count, and a cell with only a gap is blank" (g
     `"_project_","_Maps_","_1_"`,
     `"_student_","_Ann_","_","_Maps_","_any_","_"`,
   ]
-  expect outcome(rows.join("\n").replace("_", gap.spelling())) == "[3, 1] [2, 1] [[1, 0]]"
+  file = rows.join("\n").replace("_", gap.spelling())
+  expect outcome(file).without_names() == "[3, 1] [2, 1] [[1, 0]]"
 }
 
 test "a class that's written out is read back the same" (seed: Int) {

@@ -56,19 +56,19 @@ test "a class with no students or no projects has one assignment" {
   expect Lottery(Odds(roster_of([], [[]]))).assignments.map(each => each.places) == [[none]]
 }
 
+fn sizes_drawn(lottery: Lottery, place: Size?) -> Sizes {
+  sizes = lottery.assignments.map(each => each.places.count(given => given == place)).sorted()
+  Sizes { smallest: sizes[0], largest: sizes[sizes.size - 1] }
+}
+
 test "luck changes a team's size, or how many get no place, by at most one" (seed: Int) {
   lottery = Lottery(Odds(small_class(seed)))
   var places: List<Size?> = [none]
   for project in 0..lottery.odds.roster.projects.size { places.push(project) }
   for place in places {
-    sizes = lottery.assignments.map(each => each.places.count(given => given == place)).sorted()
-    expect sizes[sizes.size - 1] - sizes[0] <= 1
+    sizes = sizes_drawn(lottery, place)
+    expect sizes.largest - sizes.smallest <= 1
   }
-}
-
-fn sizes_drawn(lottery: Lottery, place: Size?) -> Sizes {
-  sizes = lottery.assignments.map(each => each.places.count(given => given == place)).sorted()
-  Sizes { smallest: sizes[0], largest: sizes[sizes.size - 1] }
 }
 
 fn check_sizes(roster: Roster) {

@@ -2,15 +2,15 @@
 import ./roster { Roster, Student, two_projects }
 import ./sample_text { Gap, InvisibleChar }
 
-test "a name that was pasted with an invisible character can't enter twice" {
+// The second spelling finds the first one's project, and can't enter or be ranked beside it.
+fn check_same_name(name: Str, again: Str) {
   var roster = two_projects()
-  roster.add_student("Ann", ["Chat"])
-  expect roster.add_student("Ann\u{200e}", ["Chat"]) fails :duplicate_student(_)
-}
-
-test "a name that can't be seen is blank" {
-  var roster = two_projects()
-  expect roster.add_student("\u{200b}", ["Chat"]) fails :blank_name
+  roster.add_project(name, 1)
+  roster.add_student(name, [again])
+  expect roster.add_student(again, []) fails :duplicate_student(_)
+  expect roster.add_project(again, 1) fails :duplicate_project(_)
+  expect roster.add_student("Bo", [name, again]) fails :ranked_twice(_)
+  expect roster.students == [Student { name, ranking: [2] }] and roster.projects[2].name == name
 }
 
 test "any other character makes a different name" (char: Char) {
@@ -20,29 +20,12 @@ test "any other character makes a different name" (char: Char) {
   expect roster.add_student("An{char}n", []) succeeds
 }
 
-// Returns one name twice, with different gaps, case and ways of typing its accent.
-fn two_spellings(gaps: [Gap; 4]) -> (Text, Text) {
+test "however the gaps in a name are typed, it enters once and finds its project" (gaps: [Gap; 4]) {
   [a, b, c, d] = gaps
-  ("Zoé{a.spelling()}van{b.spelling()}Dam", "ZOE\u{301}{c.spelling()}Van{d.spelling()}dam")
-}
-
-test "however the gaps in a name are typed, it enters only once" (gaps: [Gap; 4]) {
-  (name, again) = two_spellings(gaps)
-  var roster = Roster.new()
-  roster.add_project(name, 1)
-  roster.add_student(name, [])
-  expect roster.add_student(again, []) fails :duplicate_student(_)
-  expect roster.add_project(again, 1) fails :duplicate_project(_)
-  expect roster.add_student("Bo", [name, again]) fails :ranked_twice(_)
-}
-
-test "however the gaps in a choice are typed, it finds its project" (gaps: [Gap; 4]) {
-  (name, choice) = two_spellings(gaps)
-  var roster = two_projects()
-  roster.add_project(name, 1)
-  roster.add_student(choice, [choice])
-  expect roster.projects[2].name == name
-  expect roster.students == [Student { name: choice, ranking: [2] }]
+  name = "Zoé{a.spelling()}van{b.spelling()}Dam"
+  again = "ZOE\u{301}{c.spelling()}Van{d.spelling()}dam"
+  check_same_name(name, again)
+  check_same_name(again, name)
 }
 
 test "where a gap is counts, and an invisible character isn't one" (
@@ -106,15 +89,6 @@ table retyped(name: Str, retyping: Retyping) -> Text {
   _ | :turkish_lower => unicode.lower(unicode.nfc(name).replace("İ", "i").replace("I", "ı"))
   _ | :composed      => unicode.nfc(name)
   _ | :decomposed    => unicode.nfd(name)
-}
-
-fn check_same_name(name: Str, again: Str) {
-  var roster = Roster.new()
-  roster.add_project(name, 1)
-  roster.add_student(name, [again])
-  expect roster.add_student(again, []) fails :duplicate_student(_)
-  expect roster.add_project(again, 1) fails :duplicate_project(_)
-  expect roster.students == [Student { name, ranking: [0] }] and roster.projects[0].name == name
 }
 
 // Parts of a name whose case is hard to change, and marks that may fall on them.

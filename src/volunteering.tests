@@ -1,5 +1,5 @@
 import random
-import ./class_file { Mistake, Problem, check_shuffled_rows, parse }
+import ./class_file { Mistake, Problem, check_shuffled_rows, outcome, parse }
 import ./lottery { Lottery }
 import ./odds { Odds }
 import ./samples { class_with_minimums, rows_of, small_class }
@@ -18,12 +18,7 @@ test "a choice after `any` is refused, unless the row has an earlier mistake" {
     ("student,Ann,any,Chat", :refused(:duplicate_student("Ann"))),
     ("student,,any,Chat", :refused(:blank_name)),
   )
-  _ = parse("project,Chat,1\nstudent,Ann\n{row}") catch mistake {
-    expect mistake == Mistake { line: 3, problem }
-    return
-  }
-
-  panic("the row was accepted")
+  expect outcome("project,Chat,1\nstudent,Ann\n{row}") == :refused(Mistake { line: 3, problem })
 }
 
 // These files were accepted before the word had a meaning, so their draws may have been published.
