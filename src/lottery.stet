@@ -29,20 +29,19 @@ pub spec fn Assignment.is_allowed(self, roster: Roster) -> Bool {
     and (every student, place in @places {
       if place is some(project) { roster.students[student].ranking.has(project) }
     })
-    and every at, project in roster.projects { headcount(@places, at) <= project.capacity }
+    and every at, project in roster.projects { @team_size(at) <= project.capacity }
 }
 
 // Each team, and the students with no place, number what the odds average, rounded up or down.
 pub spec fn Assignment.has_usual_sizes(self, odds: Odds) -> Bool {
   is_rounded(@team_size(none), odds.unplaced_in_all(), odds.total())
     and every project in 0..odds.roster.projects.size {
-      is_rounded(headcount(@places, project), odds.owed_in_all(project), odds.total())
+      is_rounded(@team_size(project), odds.owed_in_all(project), odds.total())
     }
 }
 
-pub spec fn Assignment.team_size(self, place: Size?) -> Int {
-  @places.count(given => given == place)
-}
+// How many students get this project, or no place if it's none.
+pub spec fn Assignment.team_size(self, place: Size?) -> Int { headcount(@places, place) }
 
 pub spec fn ticket_count(assignments: [Assignment]) -> Int {
   assignments.sum(each => each.tickets.value())
@@ -92,27 +91,14 @@ pub proof fn luck_changes_a_size_by_at_most_one(
   require (place else 0) < lottery.odds.roster.projects.size or place is none
   claim lottery.assignments[one].team_size(place) <= lottery.assignments[other].team_size(place) + 1
 
-  first = lottery.assignments[one]
-  second = lottery.assignments[other]
-
   // Both sizes are roundings of the same average.
-  if place is some(project) {
-    prove first.team_size(place) == headcount(first.places, project)
-    prove second.team_size(place) == headcount(second.places, project)
-    roundings_are_close(
-      first.team_size(place),
-      second.team_size(place),
-      lottery.odds.owed_in_all(project),
-      lottery.odds.total(),
-    )
-  } else {
-    roundings_are_close(
-      first.team_size(place),
-      second.team_size(place),
-      lottery.odds.unplaced_in_all(),
-      lottery.odds.total(),
-    )
-  }
+  odds = lottery.odds
+  roundings_differ_by_at_most_one(
+    lottery.assignments[one].team_size(place),
+    lottery.assignments[other].team_size(place),
+    if place is some(project) { odds.owed_in_all(project) } else { odds.unplaced_in_all() },
+    odds.total(),
+  )
 }
 
 // Every draw gives a team, and the students with no place, one of the sizes that the odds tell.
@@ -122,7 +108,7 @@ pub proof fn sizes_are_as_told(lottery: Lottery, assignment: Size) {
   spec drawn = lottery.assignments[assignment]
   claim lottery.odds.unplaced_sizes().has(drawn.team_size(none))
   claim every project in 0..lottery.odds.roster.projects.size {
-    lottery.odds.team_sizes(project).has(headcount(drawn.places, project))
+    lottery.odds.team_sizes(project).has(drawn.team_size(project))
   }
 }
 
@@ -130,7 +116,7 @@ pub proof fn sizes_are_as_told(lottery: Lottery, assignment: Size) {
 pub proof fn no_team_is_too_small(lottery: Lottery, assignment: Size, project: Size) {
   require assignment < lottery.assignments.size, project < lottery.odds.roster.projects.size
 
-  spec team = headcount(lottery.assignments[assignment].places, project)
+  spec team = lottery.assignments[assignment].team_size(project)
   spec minimum = lottery.odds.roster.minimums[project]
   claim if lottery.odds.closed_projects().has(project) {
     team == 0
@@ -156,8 +142,7 @@ pub proof fn nobody_is_left_out_while_there_is_room(
   require roster.students[student].ranking.has(project)
 
   claim lottery.odds.closed_projects().has(project)
-    or headcount(lottery.assignments[assignment].places, project)
-      == roster.projects[project].capacity
+    or lottery.assignments[assignment].team_size(project) == roster.projects[project].capacity
 
   places_add_up(lottery.assignments, student, roster.projects.size)
   prove lottery.odds.unplaced(student) > 0

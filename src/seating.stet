@@ -17,8 +17,9 @@ pub type Seating {
 
 pub spec fn is_at(place: Size?, column: Int) -> Bool { place is some(at) and at == column }
 
-pub spec fn headcount(places: [Size?], column: Int) -> Int {
-  places.count(place => is_at(place, column))
+// How many rows sit in the column, or nowhere if it's none.
+pub spec fn headcount(places: [Size?], column: Int?) -> Int {
+  places.count(place => place == column)
 }
 
 // The table has the seating's shape, and no row sits on a zero.

@@ -65,11 +65,11 @@ proof fn layer_is_allowed(odds: Odds, table: [List<Nat>], layer: Layer, assignme
   claim assignment.is_allowed(odds.roster)
 
   prove every at, project in odds.roster.projects {
-    headcount(assignment.places, at) <= project.capacity
+    assignment.team_size(at) <= project.capacity
   } by {
     odds.fits_capacity(at)
     prove column_sum(table, at) == odds.owed_in_all(at)
-    prove headcount(assignment.places, at) == headcount(layer.columns, at)
+    prove assignment.team_size(at) == headcount(layer.columns, at)
   }
 }
 
@@ -89,14 +89,14 @@ proof fn layer_has_usual_sizes(
   prove column_sum(table, no_place) == odds.unplaced_in_all()
   prove assignment.team_size(none) == headcount(layer.columns, no_place)
   prove every project in 0..no_place {
-    is_rounded(headcount(assignment.places, project), odds.owed_in_all(project), odds.total())
+    is_rounded(assignment.team_size(project), odds.owed_in_all(project), odds.total())
   } by {
     prove column_sum(table, project) == odds.owed_in_all(project)
-    prove headcount(assignment.places, project) == headcount(layer.columns, project)
+    prove assignment.team_size(project) == headcount(layer.columns, project)
   }
 }
 
-proof fn roundings_are_close(one: Int, other: Int, part: Int, whole: Int) {
+proof fn roundings_differ_by_at_most_one(one: Int, other: Int, part: Int, whole: Int) {
   require whole > 0, is_rounded(one, part, whole), is_rounded(other, part, whole)
   claim one <= other + 1
 }
