@@ -144,6 +144,7 @@ pub proof fn nobody_is_left_out_while_there_is_room(
   claim lottery.odds.closed_projects().has(project)
     or lottery.assignments[assignment].team_size(project) == roster.projects[project].capacity
 
+  // This assignment has tickets, so the student's published chance of no place isn't zero.
   places_add_up(lottery.assignments, student, roster.projects.size)
   prove lottery.odds.unplaced(student) > 0
   lottery.odds.fills_choices_of_unplaced(student, project)

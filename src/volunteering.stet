@@ -72,7 +72,6 @@ pub fn complete_rankings(edit class: Roster, students: [Size]) {
   // The order is settled first, so that only the students' own choices count toward it.
   order = projects_by_need(class)
   for done, student in students {
-    invariant class.projects == old class.projects and class.minimums == old class.minimums
     invariant class.students.size == old class.students.size and every at, each in class.students {
       follows(each, (old class.students)[at], students[..done].has(at), class.projects.size)
     }

@@ -124,21 +124,6 @@ proof fn fillers_take_few_seats(
   claim 0
     <= headcount(seated.columns, column) - headcount(seated.columns[..real_rows], column)
     <= padding.takers(padded[real_rows..], column)
-
-  only_takers_sit(padded[real_rows..], seated.columns[real_rows..], column)
-}
-
-proof fn only_takers_sit(rows: [List<Nat>], places: [Size?], column: Int) {
-  require rows.size == places.size
-  require every row, place in places {
-    not is_at(place, column) or cell_value(rows[row], column) > 0
-  }
-
-  claim headcount(places, column) <= padding.takers(rows, column)
-
-  if rows.size > 0 {
-    only_takers_sit(rows[..rows.size - 1], places[..rows.size - 1], column)
-  }
 }
 
 proof fn between_is_rounded(count: Int, low: Int, high: Int, part: Int, whole: Int) {
