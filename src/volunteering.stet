@@ -1,7 +1,8 @@
 // The rule for the word `any` in a class file. It isn't part of the library.
 //
 // A student who ends their choices with the word is a volunteer. Their ranking goes on with every
-// project that they didn't name, from the one that the fewest students name.
+// project that they didn't name, from the one that the fewest students name. A choice after the
+// word is a mistake. None of this applies in a class that has a project called Any.
 import ./roster { Project, Roster, Student, has_no_repeat, ranks_only, spells_out }
 import ./spelling
 

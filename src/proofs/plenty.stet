@@ -121,8 +121,7 @@ proof fn runs_out_no_sooner(
     class_eats_no_less(lean, rich, students, project)
     prove run_out_time(rich.run_outs, project) < rich.ticks.value()
 
-    // It ran out early in the rich meal, so all of it was eaten there, and the lean one has no
-    // more.
+    // It ran out early in the rich meal, so all of it was eaten there. The lean meal has no more.
     prove demand(students, rich.run_outs, project) == many[project] * rich.ticks.value()
     prove demand(students, lean.run_outs, project) <= many[project] * lean.ticks.value()
   }
