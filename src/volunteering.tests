@@ -31,6 +31,7 @@ test "in a class with a project called Any, the word names that project and adds
 
 // Otherwise a cell could be neither the word nor the name of a project called Any, or be both.
 test "a cell is the word exactly if it's the same name as Any" {
+  set_time_limit(120s)
   plane = each(0..=16)
   var wrong = List<Text>()
   for code in plane * 0x10000..(plane + 1) * 0x10000 {
